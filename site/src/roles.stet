@@ -8,21 +8,20 @@ pub table Course | label: Str {
   story          | "Story"
 }
 
-// Each role has its moment in one course. A family starts with the founding roles, and each
-// marriage brings one of the others.
-pub table Role | label: Str    | course: Course | is_founding: Bool {
-  joker        | "Joker"       | :soup          | true
-  scholar      | "Scholar"     | :soup          | true
-  gossip       | "Gossip"      | :soup          | false
-  artist       | "Artist"      | :soup          | false
-  helper       | "Helper"      | :roast         | true
-  cook         | "Cook"        | :roast         | false
-  rebel        | "Rebel"       | :roast         | true
-  peacemaker   | "Peacemaker"  | :roast         | true
-  entertainer  | "Entertainer" | :pudding       | true
-  dreamer      | "Dreamer"     | :pudding       | true
-  daredevil    | "Daredevil"   | :pudding       | false
-  magician     | "Magician"    | :pudding       | false
+// Each role has its moment in one course.
+pub table Role | label: Str    | course: Course {
+  joker        | "Joker"       | :soup
+  scholar      | "Scholar"     | :soup
+  gossip       | "Gossip"      | :soup
+  artist       | "Artist"      | :soup
+  helper       | "Helper"      | :roast
+  cook         | "Cook"        | :roast
+  rebel        | "Rebel"       | :roast
+  peacemaker   | "Peacemaker"  | :roast
+  entertainer  | "Entertainer" | :pudding
+  dreamer      | "Dreamer"     | :pudding
+  daredevil    | "Daredevil"   | :pudding
+  magician     | "Magician"    | :pudding
 }
 
 // A job with a role gives a child a turn in that role, in front of the whole table. A job without

@@ -1,0 +1,123 @@
+// The people of a family, and who holds which role.
+import ./choice { Attempt, Leanings }
+import ./looks { Gender, Look }
+import ./roles { Role }
+
+pub const age_of_first_turn = 3
+pub const age_of_adulthood = 18
+
+// A person's id is their position in the family's list, from which nobody is ever removed.
+pub type Id = Size
+
+pub type Parting = moved_away | died
+
+pub data Person {
+  key id: Id,
+  name: Text,
+  gender: Gender,
+  born: Int,
+  look: Look,
+  leanings: Leanings,
+  is_shy: Bool = false,
+  // This is the role that the person most likes to see, as an adult.
+  soft_spot: Role,
+  parents: List<Id> = [],
+  partner: Id? = none,
+  attempts: List<Attempt> = [],
+  role: Role? = none,
+  parting: Parting? = none,
+}
+
+pub fn Person.is_here(self) -> Bool { @parting is none }
+
+pub fn Person.holds(self, role: Role) -> Bool { @is_here() and @role == role }
+
+pub fn Person.age_in(self, year: Int) -> Int { year - @born }
+
+pub fn Person.tokens_for(self, role: Role) -> Int {
+  @attempts.sum(attempt => if attempt.role == role { attempt.tokens } else { 0 })
+}
+
+pub type Family { pub readonly people: List<Person>, pub readonly roles: List<Role> }
+  claim not @roles.is_empty()
+  claim every id in 0..@people.size { @people[id].id == id }
+  // The table has room for only one of each role.
+  claim every a in 0..@people.size {
+    every b in 0..@people.size {
+      every role: Role {
+        a == b or not (@people[a].holds(role) and @people[b].holds(role))
+      }
+    }
+  }
+
+pub fn Family.new() -> Family {
+  Family {
+    people: [],
+    roles: [:joker, :scholar, :helper, :rebel, :peacemaker, :entertainer, :dreamer],
+  }
+}
+
+pub fn Family.here(self) -> List<Person> { @people.filter(person => person.is_here()) }
+
+pub fn Family.holder(self, role: Role) -> Person? {
+  @people.first_where(person => person.holds(role))
+}
+
+pub fn Family.has_room_for(self, role: Role) -> Bool {
+  @roles.has(role) and not @people.any(person => person.holds(role))
+}
+
+// A newcomer gets the next id, and starts without a role.
+pub fn Family.add(edit self, take person: Person) -> Id {
+  id = @people.size
+  @people.push(Person { ..person, id, role: none })
+  id
+}
+
+pub fn Family.add_partner(edit self, id: Id, take newcomer: Person) -> Id {
+  require id < @people.size
+
+  partner = @add(Person { ..newcomer, partner: id })
+  @people[id].partner = partner
+  partner
+}
+
+// Gives someone a role in place of any that they had, if the table has room for it.
+pub fn Family.grant(edit self, id: Id, role: Role) -> ignorable Bool {
+  require id < @people.size
+  claim result == (old self).has_room_for(role)
+  claim if result { @people[id].role == role } else { identical(self, old self) }
+
+  // Nobody is ever pushed out of a role by someone else.
+  claim every other in 0..@people.size {
+    other == id or @people[other].role == (old @people)[other].role
+  }
+
+  if not @has_room_for(role) { return false }
+  @people[id].role = role
+  true
+}
+
+pub fn Family.record(edit self, id: Id, attempt: Attempt) {
+  require id < @people.size
+
+  @people[id].attempts.push(attempt)
+}
+
+// Brings a partner to the table, and with them a role that the family didn't know.
+pub fn Family.marry(edit self, id: Id, take newcomer: Person, role: Role) -> Id {
+  require id < @people.size
+  claim @roles == old @roles + [role]
+  claim if not (old @people).any(person => person.holds(role)) { @has_room_for(role) }
+
+  @roles.push(role)
+  @add_partner(id, Person { ..newcomer, soft_spot: role })
+}
+
+// Someone who has gone is still remembered by their role, but the table has room for it again.
+pub fn Family.part_with(edit self, id: Id, parting: Parting) {
+  require id < @people.size
+  claim every role in @roles { not (old @people)[id].holds(role) or @has_room_for(role) }
+
+  @people[id].parting = parting
+}
