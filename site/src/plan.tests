@@ -1,0 +1,54 @@
+import random
+import ./founding { first_year }
+import ./guests
+
+const grandmother = 0
+const uncle = 4
+const eldest = 5
+const middle = 6
+const youngest = 7
+
+fn founders() -> Family {
+  var rng = random.new(1)
+  founding.found(edit rng)
+}
+
+test "a job has one worker, and a worker has one job" {
+  var plan = Plan {}
+  plan.assign(eldest, :piano)
+  plan.assign(middle, :piano)
+  expect plan.worker(:piano) == middle and not plan.jobs.has(eldest)
+  plan.assign(middle, :dishes)
+  expect plan.worker(:piano) is none and plan.worker(:dishes) == middle
+}
+
+test "a fitted plan drops what the family can't do" {
+  var plan = Plan { teller: youngest }
+  plan.assign(grandmother, :piano)
+  plan.assign(uncle, :basting)
+  plan.assign(eldest, :cards)
+  plan.assign(middle, :dishes)
+  plan.assign(youngest, :quiz)
+
+  fitted = plan.fitted(founders(), first_year)
+  expect fitted.jobs.keys() == [uncle] and fitted.teller is none
+
+  a_year_on = plan.fitted(founders(), first_year + 1)
+  expect a_year_on.jobs.keys() == [uncle, middle, youngest] and a_year_on.teller == youngest
+}
+
+test "the seating is kept as people come and go" {
+  var family = founders(), rng = random.new(2)
+  aunt = family.marry(uncle, founding.stranger(edit rng, family, :female, 1940), :cook)
+  family.part_with(grandmother, :died)
+  plan = Plan { seating: [7, 6, 5, 4, 3, 2, 1, 0] }
+  expect plan.fitted(family, first_year).seating == [7, 6, 5, 4, aunt, 3, 2, 1]
+}
+
+test "any plan is fitted to seat everyone once, and is then seated in that order" (plan: Plan) {
+  fitted = plan.fitted(founders(), first_year)
+  expect fitted.seating.sorted() == [0, 1, 2, 3, 4, 5, 6, 7]
+  expect Set.of(fitted.jobs.values()).size == fitted.jobs.size
+  expect fitted.fitted(founders(), first_year) == fitted
+  expect guests.seat(founders(), fitted, first_year).map(guest => guest.person.id) == fitted.seating
+}
