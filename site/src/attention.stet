@@ -1,0 +1,87 @@
+// How the adults spend their attention.
+import ./guests { Guest, Seat }
+import ./turns { Cue, Turn }
+
+pub const tokens_per_adult = 3
+
+// One token, and the position of the turn that won it.
+pub data Gift { from: Seat, turn: Size }
+
+// How well a turn carries to someone who's this many seats away.
+pub table loudness(cue: Cue, is_shy: Bool, distance: Int) -> Int {
+  _      | _    | 0 => 0
+  :story | _    | _ => 12
+  _      | _    | 1 => 12
+  :job   | _    | _ => 6
+  _      | true | _ => 0
+  _      | _    | 2 => 7
+  _      | _    | 3 => 3
+  _      | _    | _ => 0
+}
+
+// Whether a turn reaches the guest in this seat at all.
+pub fn notices(guests: [Guest], seat: Seat, turn: Turn) -> Bool {
+  guests[seat].is_at_table(turn.course)
+    and turn.upstaged_by is none
+    and loudness(turn.cue, guests[turn.seat].is_shy(), (seat - turn.seat).abs()) > 0
+}
+
+fn interest(guests: [Guest], seat: Seat, turn: Turn) -> Int {
+  (listener, performer) = (guests[seat], guests[turn.seat])
+  fondness = if listener.person.soft_spot == turn.role { 8 } else { 0 }
+  indulgence = if performer.is_child() { 2 } else { 0 }
+
+  // Moods change from year to year, which keeps ties from always falling the same way.
+  mood = (listener.age * (performer.person.id + 2) + seat).floor_mod(3)
+  loudness(turn.cue, performer.is_shy(), (seat - turn.seat).abs()) + fondness + indulgence + mood
+}
+
+// Picks the turns that one adult's tokens go to. Each token goes to the most interesting turn, and
+// a turn grows less interesting with each token that it gets.
+fn favorites(guests: [Guest], seat: Seat, turns: [Turn]) -> List<Size> {
+  claim result.size
+    == if turns.any(turn => notices(guests, seat, turn)) { tokens_per_adult } else { 0 }
+  claim every at in result { at < turns.size and notices(guests, seat, turns[at]) }
+
+  var chosen = List<Size>()
+  first = turns.find_where(turn => notices(guests, seat, turn)) else return chosen
+  for _ in 0..tokens_per_adult {
+    var best = first, highest = 0
+    for at, turn in turns {
+      if not notices(guests, seat, turn) { continue }
+      draw = 6 * interest(guests, seat, turn) / (1 + chosen.count(earlier => earlier == at))
+      if draw > highest { (best, highest) = (at, draw) }
+    }
+
+    chosen.push(best)
+  }
+
+  chosen
+}
+
+// An adult who notices anything gives exactly three tokens, and nobody else gives any.
+pub fn share(guests: [Guest], turns: [Turn]) -> List<Gift> {
+  claim every seat in 0..guests.size {
+    result.count(gift => gift.from == seat)
+      == if has_reason_to_give(guests, seat, turns) { 3 } else { 0 }
+  }
+
+  claim every gift in result {
+    gift.from < guests.size
+      and gift.turn < turns.size
+      and notices(guests, gift.from, turns[gift.turn])
+  }
+
+  var gifts = List<Gift>()
+  for seat, guest in guests {
+    if guest.is_adult() {
+      gifts.append(favorites(guests, seat, turns).map(turn => Gift { from: seat, turn }))
+    }
+  }
+
+  gifts
+}
+
+spec fn has_reason_to_give(guests: [Guest], seat: Seat, turns: [Turn]) -> Bool {
+  guests[seat].age >= 18 and turns.any(turn => notices(guests, seat, turn))
+}
