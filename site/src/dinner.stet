@@ -1,0 +1,64 @@
+// One dinner from soup to story, and the mark that it leaves on the children.
+import ./attention { Gift }
+import ./choice { Attempt }
+import ./family { Family, Id }
+import ./guests { Guest, Seat }
+import ./turns { Turn }
+
+// A child grows into a role after winning this many tokens for it, over any number of dinners.
+pub const tokens_for_a_role = 18
+
+// The guests are as they were on sitting down.
+pub type Dinner {
+  pub readonly year: Int,
+  pub readonly guests: List<Guest>,
+  pub readonly turns: List<Turn>,
+  pub readonly gifts: List<Gift>,
+}
+  // No adult ever gives more than three tokens, and nobody else gives any.
+  claim every seat in 0..@guests.size {
+    @gifts.count(gift => gift.from == seat) <= if @guests[seat].age >= 18 { 3 } else { 0 }
+  }
+  claim every gift in @gifts { gift.from < @guests.size and gift.turn < @turns.size }
+  claim every turn in @turns { turns.is_fair(@guests, turn) }
+  // A token comes from someone else who's in the room, and never goes to an upstaged turn.
+  claim every gift in @gifts {
+    turn = @turns[gift.turn]
+    gift.from != turn.seat
+      and @guests[gift.from].is_at_table(turn.course)
+      and turn.upstaged_by is none
+  }
+
+pub fn Dinner.new(year: Int, take guests: List<Guest>) -> Dinner {
+  evening = turns.turns_of(guests)
+  gifts = attention.share(guests, evening)
+  Dinner { year, guests, turns: evening, gifts }
+}
+
+pub fn Dinner.seat_of(self, id: Id) -> Seat? { @guests.find_where(guest => guest.person.id == id) }
+
+pub fn Dinner.gifts_to(self, turn: Size) -> List<Gift> { @gifts.filter(gift => gift.turn == turn) }
+
+pub fn Dinner.tokens_won(self, seat: Seat) -> Int {
+  @gifts.count(gift => @turns[gift.turn].seat == seat)
+}
+
+// Adds the evening to each child's past, and gives roles to those who've grown into them. Returns
+// the positions of the turns that won a role.
+pub fn Dinner.leave_mark(self, edit family: Family) -> List<Size> {
+  var triumphs = List<Size>()
+  for at, turn in @turns {
+    guest = @guests[turn.seat]
+    if not guest.is_child() { continue }
+
+    (id, tokens) = (guest.person.id, @gifts_to(at).size)
+    family.record(id, Attempt { year: @year, role: turn.role, tokens })
+
+    // A role that's only ever played to order isn't the child's own.
+    is_own_success = guest.intent == turn.role and tokens > 0
+    is_earned = is_own_success and family.people[id].tokens_for(turn.role) >= tokens_for_a_role
+    if is_earned and family.grant(id, turn.role) { triumphs.push(at) }
+  }
+
+  triumphs
+}
