@@ -1,0 +1,48 @@
+// A family's whole history. It follows from a seed and the player's plans, which are all that's
+// saved.
+import random
+import ./dinner { Dinner }
+import ./family { Family }
+import ./founding { first_year }
+import ./guests
+import ./plan { Plan }
+import ./years { News, exposures }
+
+// A dinner, the news that came before it, and the positions of the turns that won someone a role.
+pub data Evening { dinner: Dinner, news: List<News>, triumphs: List<Size> }
+
+// `news` is what has happened since the last of the evenings.
+pub type Chronicle {
+  seed: u32,
+  pub readonly family: Family,
+  pub readonly evenings: List<Evening> = [],
+  pub readonly news: List<News> = [],
+}
+
+pub fn Chronicle.new(seed: u32, plans: [Plan] = []) -> Chronicle {
+  var rng = random.new(seed)
+  var chronicle = Chronicle { seed, family: founding.found(edit rng) }
+  for plan in plans { chronicle.serve(plan) }
+  chronicle
+}
+
+// The year of the next dinner.
+pub fn Chronicle.year(self) -> Int { first_year + @evenings.size }
+
+pub fn Chronicle.is_finished(self) -> Bool { @evenings.size >= exposures }
+
+pub fn Chronicle.serve(edit self, plan: Plan) {
+  // What's in the album is never rewritten.
+  claim @evenings.size >= old @evenings.size and @evenings[..old @evenings.size] == old @evenings
+
+  if @is_finished() { return }
+  year = @year()
+  dinner = Dinner(year, guests.seat(@family, plan.fitted(@family, year), year))
+  triumphs = dinner.leave_mark(edit @family)
+  @evenings.push(Evening { dinner, news: replace(edit @news, []), triumphs })
+
+  if not @is_finished() {
+    var rng = random.stream(@seed, year)
+    @news = years.pass(edit @family, year + 1, edit rng)
+  }
+}

@@ -1,0 +1,62 @@
+import ./roles { Job }
+
+// A plan that scatters the seats and jobs, and that often asks for the impossible.
+fn careless_plan(edit rng: random.Rng, family: Family) -> Plan {
+  var plan = Plan { seating: family.people.map(person => person.id), teller: rng.below(20) }
+  rng.shuffle(edit plan.seating)
+  for job in rng.sample(Job.all, 6) { plan.assign(rng.below(family.people.size), job) }
+  plan
+}
+
+pub fn played_carelessly(seed: u32) -> Chronicle {
+  var chronicle = Chronicle(seed), rng = random.new(seed)
+  while not chronicle.is_finished() { chronicle.serve(careless_plan(edit rng, chronicle.family)) }
+  chronicle
+}
+
+test "a whole game keeps the table within bounds, and the names apart" {
+  chronicle = played_carelessly(u32(each(0..40)))
+  expect chronicle.evenings.map(evening => evening.dinner.year) == List.filled_by(36, i => 1964 + i)
+  expect chronicle.evenings.all(evening => 4 <= evening.dinner.guests.size <= years.most_seats)
+
+  people = chronicle.family.people
+  expect Set.of(people.map(person => person.name)).size == people.size
+}
+
+test "what a child remembers is what the adults gave" {
+  chronicle = played_carelessly(u32(each(0..10)))
+  for person in chronicle.family.people {
+    for evening in chronicle.evenings {
+      dinner = evening.dinner
+      given = match dinner.seat_of(person.id) {
+        some(seat) if 3 <= dinner.year - person.born < 18 => dinner.tokens_won(seat)
+        else => 0
+      }
+
+      expect person.attempts.filter(it => it.year == dinner.year).sum(it => it.tokens) == given
+    }
+  }
+}
+
+test "every wedding opens a new role, and nobody comes back from a parting" {
+  chronicle = played_carelessly(u32(each(0..10)))
+  var gone = Set<Size>(), known = Family().roles
+  for evening in chronicle.evenings {
+    for item in evening.news {
+      if item is :parting(id, _) { gone.add(id) }
+      if item is :wedding(_, role) {
+        expect not known.has(role)
+        expect evening.dinner.guests.all(guest => guest.person.role != role)
+        known.push(role)
+      }
+    }
+
+    expect evening.dinner.guests.all(guest => not gone.has(guest.person.id))
+  }
+
+  expect known == chronicle.family.roles and known.size > 7 and not gone.is_empty()
+}
+
+test "there's no dinner after the last exposure" {
+  expect Chronicle(1, List.filled(40, Plan {})).evenings.size == 36
+}
