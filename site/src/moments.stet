@@ -1,0 +1,104 @@
+// An evening as a list of moments, each with a time and a place, so that it's clear who saw what.
+import ./chronicle { Evening }
+import ./dinner { Dinner }
+import ./family { Family, Id, Parting, Person }
+import ./guests { Guest, Place }
+import ./looks { Gender }
+import ./roles { Course, Job, Role }
+import ./turns { Cue }
+
+pub data Someone { id: Id, name: Text, gender: Gender, age: Int }
+
+// A turn as it looked to those in the room. `givers` has an entry for each token.
+pub data Deed {
+  role: Role,
+  cue: Cue,
+  is_chosen: Bool,
+  is_shy: Bool,
+  is_holder: Bool,
+  is_triumph: Bool,
+  givers: List<Someone>,
+  upstaged_by: Someone?,
+}
+
+pub type Happening =
+  | deed(Deed)
+  | welcome
+  | toast(absent: Text, parting: Parting)
+  | chore(Job)
+  | sleep
+
+pub data Moment { year: Int, course: Course, place: Place, who: Someone, what: Happening }
+
+pub fn someone(person: Person, year: Int) -> Someone {
+  Someone { id: person.id, name: person.name, gender: person.gender, age: person.age_in(year) }
+}
+
+// All that happened, in every room. `family` only supplies the names of those who have gone.
+pub fn of(evening: Evening, family: Family) -> List<Moment> {
+  claim every it in result { it.year == evening.dinner.year }
+
+  dinner = evening.dinner
+  var moments = List<Moment>()
+  for item in evening.news {
+    match item {
+      :wedding(id, _) | :birth(id) => if welcome(dinner, id) is some(it) { moments.push(it) }
+      :parting(id, parting) => if toast(dinner, family.people[id], parting) is some(it) {
+        moments.push(it)
+      }
+    }
+  }
+
+  for at in 0..dinner.turns.size { moments.push(of_turn(evening, at)) }
+  for guest in dinner.guests {
+    if guest.job is some(job) and job.is_chore() {
+      moments.push(moment(dinner, guest, job.course, :chore(job)))
+    }
+
+    if guest.place(:story) == :bed { moments.push(moment(dinner, guest, :story, :sleep)) }
+  }
+
+  moments
+}
+
+pub fn of_turn(evening: Evening, at: Size) -> Moment {
+  require at < evening.dinner.turns.size
+  claim result.year == evening.dinner.year
+  claim result.course == evening.dinner.turns[at].course and result.place == :table
+
+  dinner = evening.dinner
+  turn = dinner.turns[at]
+  guest = dinner.guests[turn.seat]
+  deed = Deed {
+    role: turn.role,
+    cue: turn.cue,
+    is_chosen: guest.intent == turn.role,
+    is_shy: guest.is_shy(),
+    is_holder: guest.person.role == turn.role,
+    is_triumph: evening.triumphs.has(at),
+    givers: dinner.gifts_to(at).map(gift => someone(dinner.guests[gift.from].person, dinner.year)),
+    upstaged_by: turn.upstaged_by.map(seat => someone(dinner.guests[seat].person, dinner.year)),
+  }
+
+  moment(dinner, guest, turn.course, :deed(deed))
+}
+
+// A moment takes place wherever its subject is at the time.
+fn moment(dinner: Dinner, guest: Guest, course: Course, take what: Happening) -> Moment {
+  who = someone(guest.person, dinner.year)
+  Moment { year: dinner.year, course, place: guest.place(course), who, what }
+}
+
+// A newcomer who's sent straight to the kitchen is welcomed on coming back.
+fn welcome(dinner: Dinner, id: Id) -> Moment? {
+  guest = dinner.guests[try dinner.seat_of(id)]
+  course = try Course.all.first_where(course => guest.is_at_table(course))
+  moment(dinner, guest, course, :welcome)
+}
+
+// The eldest adult at the table raises a glass over the soup.
+fn toast(dinner: Dinner, absent: Person, parting: Parting) -> Moment? {
+  adults = dinner.guests.filter(guest => guest.is_adult() and guest.is_at_table(:soup))
+  eldest = try adults.max_by(guest => guest.age)
+  moment(dinner, eldest, :soup, :toast(absent.name, parting))
+}
