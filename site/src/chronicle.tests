@@ -1,18 +1,4 @@
-import ./roles { Job }
-
-// A plan that scatters the seats and jobs, and that often asks for the impossible.
-fn careless_plan(edit rng: random.Rng, family: Family) -> Plan {
-  var plan = Plan { seating: family.people.map(person => person.id), teller: rng.below(20) }
-  rng.shuffle(edit plan.seating)
-  for job in rng.sample(Job.all, 6) { plan.assign(rng.below(family.people.size), job) }
-  plan
-}
-
-pub fn played_carelessly(seed: u32) -> Chronicle {
-  var chronicle = Chronicle(seed), rng = random.new(seed)
-  while not chronicle.is_finished() { chronicle.serve(careless_plan(edit rng, chronicle.family)) }
-  chronicle
-}
+import ./sample { played_carelessly }
 
 test "a whole game keeps the table within bounds, and the names apart" {
   chronicle = played_carelessly(u32(each(0..40)))

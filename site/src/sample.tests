@@ -1,10 +1,13 @@
-// Small tables for tests, whose outcomes can be worked out by hand.
+// Guests for small tables whose outcomes can be worked out by hand, and whole games played at
+// random.
 import random
 import ./choice { Attempt }
+import ./chronicle { Chronicle }
 import ./family { Family, Id, Person }
 import ./founding
 import ./guests { Guest }
-import ./roles { Role }
+import ./plan { Plan }
+import ./roles { Job, Role }
 
 fn person(id: Id, name: Str, age: Int) -> Person {
   var rng = random.new(id)
@@ -24,4 +27,18 @@ pub fn child(id: Id, name: Str, intent: Role, won: Size = 0, is_shy: Bool = fals
   }
 
   guest
+}
+
+// A plan that scatters the seats and jobs, and that often asks for the impossible.
+fn careless_plan(edit rng: random.Rng, family: Family) -> Plan {
+  var plan = Plan { seating: family.people.map(person => person.id), teller: rng.below(20) }
+  rng.shuffle(edit plan.seating)
+  for job in rng.sample(Job.all, 6) { plan.assign(rng.below(family.people.size), job) }
+  plan
+}
+
+pub fn played_carelessly(seed: u32) -> Chronicle {
+  var chronicle = Chronicle(seed), rng = random.new(seed)
+  while not chronicle.is_finished() { chronicle.serve(careless_plan(edit rng, chronicle.family)) }
+  chronicle
 }

@@ -1,0 +1,142 @@
+// Writes a person's caption for one year. It's given only their Memory, so it has no way to mention
+// anything that they missed.
+import ./family { Id, age_of_adulthood }
+import ./memory { Memory }
+import ./moments { Deed, Moment, Someone }
+import ./wording { bit, noun, reception, they }
+
+// The most notable come last.
+pub type Note = routine | effort | arrival | turning_point | triumph
+
+pub data Caption { key subject: Id, text: Text, note: Note }
+
+data Try { year: Int, who: Someone, deed: Deed }
+
+// Returns none if the person wasn't at that year's dinner, or there's nothing to say.
+pub fn caption(memory: Memory, year: Int) -> Caption? {
+  tonight = memory.moments.filter(moment => moment.year == year)
+  own = tonight.filter(moment => moment.who.id == memory.owner)
+  earlier =
+    tries(memory.moments.filter(moment => moment.year < year and moment.who.id == memory.owner))
+
+  var sentences = own.filter_map(occasion), note = Note.routine
+  if own.any(moment => moment.what is :welcome | :toast(_, _)) { note = :arrival }
+
+  // A caption leads with the turn that went best, and the child's own choice wins a tie.
+  turns = tries(own)
+    .sorted_by(it => (not it.deed.is_triumph, -it.deed.givers.size, not it.deed.is_chosen))
+  if turns.first() is some(best) {
+    (lead, lead_note) = lead_sentence(best, earlier)
+    sentences.push(lead)
+    if Int(lead_note) > Int(note) { note = lead_note }
+    if turns.first_where(it => it.deed.role != best.deed.role) is some(other) {
+      sentences.push(aside(other))
+    }
+  }
+
+  if attention_paid(tonight, memory.owner) is some(sentence) { sentences.push(sentence) }
+  sentences.append(own.filter_map(moment => absence(moment, sentences.is_empty())))
+  if sentences.is_empty() { return none }
+  Caption { subject: memory.owner, text: sentences.join(" "), note }
+}
+
+fn tries(moments: [Moment]) -> List<Try> {
+  moments.filter_map(moment => {
+    :deed(deed) = moment.what else return none
+    Try { year: moment.year, who: moment.who, deed }
+  })
+}
+
+fn occasion(moment: Moment) -> Text? {
+  name = moment.who.name
+  match moment.what {
+    :welcome if moment.who.age == 0 => "Baby {name} was passed round the table like the bread."
+    :welcome => "{name} sat down with the family for the first time."
+    :toast(absent, :died) => "{name} raised a glass to the memory of {absent}."
+    :toast(absent, :moved_away) => "{name} raised a glass to {absent}, far away."
+    else => none
+  }
+}
+
+// Bedtime is only worth a mention if nothing else was.
+fn absence(moment: Moment, is_all: Bool) -> Text? {
+  name = moment.who.name
+  match moment.what {
+    :chore(job) =>
+      "{name} spent the {moment.course.name} course in the kitchen, {wording.chore(job)}."
+    :sleep if is_all => "{name} gurgled through the soup, and was asleep long before the end."
+    else => none
+  }
+}
+
+// Places a turn in the story of the person's earlier ones.
+fn lead_sentence(now: Try, earlier: [Try]) -> (Text, Note) {
+  (who, deed) = (now.who, now.deed)
+  told = "{bit(who, deed).told}. {reception(deed)}"
+  name = if deed.is_shy { "shy {who.name}" } else { "{who.name}" }
+  alike = earlier.filter(it => it.deed.role == deed.role)
+
+  if deed.is_triumph {
+    return ("{who.name} {told} {crowning(now, alike)}", :triumph)
+  }
+
+  if deed.is_holder {
+    return ("{who.name}, the family's {noun(deed.role)}, {told}", :routine)
+  }
+
+  if who.age >= age_of_adulthood { return ("{who.name} {told}", :routine) }
+  if not deed.is_chosen { return ("Handed a job, {name} {told}", :effort) }
+
+  previous =
+    earlier.last_where(it => it.deed.is_chosen) else return ("At {who.age}, {name} {told}", :effort)
+  won = earlier
+    .filter(it => it.year == previous.year and it.deed.is_chosen)
+    .sum(it => it.deed.givers.size)
+  if previous.deed.role == deed.role { return ("{persistence(won)}, {name} {told}", :effort) }
+
+  if not alike.is_empty() and alike.all(it => not it.deed.is_chosen) {
+    opening = "It had started as a job, but now {who.name}'s heart was in it."
+    return ("{opening} {they(who.gender)} {told}", :turning_point)
+  }
+
+  if won >= 2 { return ("For a change, {name} {told}", :effort) }
+  ("{wording.pursuit(previous.deed.role)} had fallen flat, so {name} {told}", :turning_point)
+}
+
+table persistence(tokens_last_time: Int) -> Str {
+  0..=1 => "Not put off yet"
+  2..=4 => "Warming to it"
+  else  => "Flushed with success"
+}
+
+fn crowning(now: Try, alike: [Try]) -> Text {
+  role = noun(now.deed.role)
+  first = alike.first() else return "In a single evening, the family had found its {role}."
+  child = if first.deed.is_shy { "The shy child" } else { "The child" }
+  "{child} who first {bit(first.who, first.deed).told} in {first.year} was now the family's {role}."
+}
+
+fn aside(other: Try) -> Text {
+  (who, deed) = (other.who, other.deed)
+  outcome = if deed.upstaged_by is some(rival) {
+    ", but was upstaged by {rival.name}"
+  } else if deed.givers.is_empty() {
+    ", unnoticed"
+  } else {
+    ""
+  }
+
+  "{they(who.gender)} also {bit(who, deed).told}{outcome}."
+}
+
+// Says where an adult's attention went. The album is about the children, so they come first.
+fn attention_paid(tonight: [Moment], owner: Id) -> Text? {
+  noticed = tries(tonight).filter(it => it.deed.givers.any(giver => giver.id == owner))
+  favorite = try noticed.max_by(it => {
+    (it.who.age < age_of_adulthood, it.deed.givers.count(giver => giver.id == owner))
+  })
+
+  giver = try favorite.deed.givers.first_where(giver => giver.id == owner)
+  told = bit(favorite.who, favorite.deed).told
+  "{giver.name} {wording.response(favorite.deed.role)} when {favorite.who.name} {told}."
+}

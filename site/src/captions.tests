@@ -1,0 +1,101 @@
+import ./chronicle { Chronicle, Evening }
+import ./guests { Guest }
+import ./moments
+import ./plan { Plan }
+import ./roles { Course }
+import ./sample { played_carelessly }
+
+const umar = 4
+const hugo = 5
+const gus = 6
+
+fn story_of(id: Id, plans: [Plan]) -> List<Text> {
+  chronicle = Chronicle(1, plans)
+  memory = Memory(chronicle, id)
+  chronicle.evenings.map(evening => caption(memory, evening.dinner.year)?.text else "")
+}
+
+test "the captions trace how a shy child became the entertainer" {
+  var plan = Plan {}
+  plan.assign(gus, :piano)
+  story = story_of(gus, List.filled(5, plan))
+  expect story[0].starts_with("Handed a job, shy Gus played the piano.")
+  expect story[1].starts_with("It had started as a job, but now Gus's heart was in it.")
+  expect story[2].starts_with("Flushed with success, shy Gus played the piano.")
+  expect story[3].ends_with(
+    "The shy child who first played the piano in 1964 was now the family's entertainer."
+  )
+  expect story[4].starts_with("Gus, the family's entertainer, played the piano.")
+}
+
+test "a caption says who was in the way, and what was given up" {
+  expect story_of(hugo, [Plan {}, Plan {}]) == [
+    "At 10, Hugo introduced an invisible friend. But that was Alfie's territory.",
+    "Daydreaming had fallen flat, so Hugo spelled “minestrone” without being asked. But that was Walt's territory.",
+  ]
+}
+
+test "the uncle's caption has the piano only if he wasn't washing up" {
+  var plan = Plan { seating: [umar, gus, 0, 1, 2, 3, hugo, 7] }
+  plan.assign(gus, :piano)
+  expect story_of(umar, [plan])[0].ends_with("Umar applauded when Gus played the piano.")
+  expect story_of(gus, [plan])[0].contains("Umar")
+
+  plan.assign(umar, :dishes)
+  expect not story_of(umar, [plan])[0].contains("piano")
+  expect story_of(umar, [plan])[0]
+    .ends_with("Umar spent the pudding course in the kitchen, washing up.")
+  expect not story_of(gus, [plan])[0].contains("Umar")
+}
+
+// This is worked out afresh from the job and the age, so as not to share a slip with `Guest.place`.
+fn is_in_room(guest: Guest, course: Course) -> Bool {
+  match course {
+    :soup => guest.job != :basting
+    :roast => guest.job != :custard
+    :pudding => guest.job != :dishes and guest.age >= 3
+    :story => guest.age >= 5
+  }
+}
+
+// The words for each of an evening's turns that a guest saw, and for each that they missed.
+fn seen_and_missed(evening: Evening, guest: Guest?) -> (List<Text>, List<Text>) {
+  var seen = List<Text>(), missed = List<Text>()
+  for at, turn in evening.dinner.turns {
+    moment = moments.of_turn(evening, at)
+    :deed(deed) = moment.what else panic("a turn is a deed")
+    told = bit(moment.who, deed).told
+    if guest is some(it) and is_in_room(it, turn.course) {
+      seen.push(told)
+    } else {
+      missed.push(told)
+    }
+  }
+
+  (seen, missed)
+}
+
+test "in whole games, no caption has a turn that its subject missed" {
+  chronicle = played_carelessly(u32(each(0..8)))
+  for person in chronicle.family.people {
+    memory = Memory(chronicle, person.id)
+    var ever_seen = Set<Text>()
+    for evening in chronicle.evenings {
+      guest = evening.dinner.guests.first_where(it => it.person.id == person.id)
+      (seen, missed) = seen_and_missed(evening, guest)
+      for told in seen { ever_seen.add(told) }
+
+      written = caption(memory, evening.dinner.year) else {
+        expect guest is none or guest?.is_adult() == true
+        continue
+      }
+
+      // Only the caption for a triumph looks back to a turn from another year.
+      expect guest is not none
+      for told in missed {
+        is_known = seen.has(told) or (written.note == :triumph and ever_seen.has(told))
+        expect is_known or not written.text.contains(told)
+      }
+    }
+  }
+}
