@@ -14,7 +14,13 @@ pub fn width(seats: Int) -> Int { max(1120, seats * seat_width + 310) }
 pub fn seat_x(seat: Seat, seats: Int) -> Int { (2 * seat + 1 - seats) * seat_width / 2 }
 
 // `children` is drawn on top. With a `focus`, everyone else is faded.
-pub view Scene(tableau: Tableau, focus: Id? = none, children: view(), ...svg) {
+pub view Scene(
+  tableau: Tableau,
+  focus: Id? = none,
+  has_cards: Bool = true,
+  children: view(),
+  ...svg,
+) {
   live seats = tableau.poses.size
 
   <svg class="scene decade-{tableau.year / 10 * 10}" role="img" ...>
@@ -33,7 +39,7 @@ pub view Scene(tableau: Tableau, focus: Id? = none, children: view(), ...svg) {
     for seat, pose in tableau.poses key seat {
       <g transform="translate({seat_x(seat, @seats)} 0)">
         <Dish course={tableau.course}/>
-        <PlaceCard name={pose.guest.person.name}/>
+        if has_cards { <PlaceCard name={pose.guest.person.name}/> }
       </g>
     }
     for token in tableau.tokens key (token.from, token.number) {

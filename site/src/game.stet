@@ -1,0 +1,46 @@
+// The game in progress, which is saved in the browser.
+import json { Json }
+import storage
+import ./chronicle { Chronicle }
+import ./family { Id }
+import ./guests
+import ./plan { Plan }
+import ./roles { Job }
+
+// `plans` has one for each dinner that's been served, and `draft` is for the next.
+data Saved {
+  surname: Text = "Marlowe",
+  seed: u32 = 1,
+  plans: List<Plan> = [],
+  draft: Plan = Plan {},
+}
+
+Saved is Json
+
+live store = storage.slot("family", Saved {})
+live seed = @store.value.seed
+live plans = @store.value.plans
+
+pub live surname = @store.value.surname
+pub live history = Chronicle(@seed, @plans)
+pub live year = @history.year()
+pub live draft = @store.value.draft.fitted(@history.family, @year)
+pub live seated = guests.seat(@history.family, @draft, @year)
+
+fn revise(change: fn(edit Plan)) {
+  var revised = copy @draft
+  change(edit revised)
+  @store.change(saved => saved.draft = copy revised)
+}
+
+pub fn reseat(seating: List<Id>) { revise(it => it.seating = copy seating) }
+
+pub fn give_job(id: Id, job: Job?) {
+  revise(it => if job is some(chosen) { it.assign(id, chosen) } else { it.excuse(id) })
+}
+
+pub fn give_chore(job: Job, id: Id?) {
+  revise(it => if id is some(worker) { it.assign(worker, job) } else { it.cancel(job) })
+}
+
+pub fn ask_for_story(teller: Id?) { revise(it => it.teller = teller) }
