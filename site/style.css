@@ -24,3 +24,23 @@
 .role-magician { --role: #4b3470 }
 
 .emblem svg { width: 24px; height: 24px; stroke-width: 2.4 }
+
+.role-name {
+  display: inline-flex;
+  align-items: center;
+  gap: .3em;
+  padding: .1em .6em .1em .45em;
+  border-radius: 1em;
+  background: var(--role);
+  color: white;
+  font: 600 .82rem / 1.4 var(--font-sans);
+  vertical-align: -.1em;
+  white-space: nowrap;
+}
+.role-name svg { width: 1.05em; height: 1.05em }
+
+.cameo { flex: none; width: 3.2rem; height: 3.2rem; border-radius: 50%; background: #ecdfc4 }
+
+h2, h3 { font-family: var(--font-heading) }
+body { background: light-dark(#f6eedf, #1e1815) }
+main { display: grid; grid-template-columns: minmax(0, 1fr); gap: .9rem; max-width: 76rem; margin: auto; padding: 0 1rem 3rem }

@@ -1,9 +1,9 @@
 import ./game
-import ./seating { Seating }
+import ./planner { Planner }
 
 view Page() {
   <main>
     <h1>"The {game.surname} family, {game.year}"</h1>
-    <Seating/>
+    <Planner/>
   </main>
 }

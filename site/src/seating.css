@@ -36,6 +36,7 @@
   padding: 0 0 calc(8 * var(--unit));
   background: none;
   color: #7b6650;
+  opacity: 1;
 }
 
 .seat-card {

@@ -1,0 +1,124 @@
+// One child's plans for the evening, and the player's say in them.
+import icons { Icon }
+import ./cameo { Cameo }
+import ./choice
+import ./dinner { tokens_for_a_role }
+import ./emblems { RoleName }
+import ./family { Person }
+import ./game
+import ./guests { Guest, Seat }
+import ./outlook { Prospect }
+import ./plan { age_of_staying_up, can_do }
+import ./roles { Job }
+import ./wording { noun }
+
+pub view ChildCard(guest: Guest, seat: Seat) {
+  person = guest.person
+
+  <li class="card child" data-name={person.name}>
+    <header>
+      <Cameo person={person} age={guest.age}/>
+      <hgroup>
+        <h3>{person.name}</h3>
+        <p>{standing(guest)}</p>
+      </hgroup>
+    </header>
+    if guest.age >= age_of_staying_up {
+      <Requests guest={guest}/>
+    } else {
+      <p class="too-small">
+        "Too small for a job or the story until the age of {age_of_staying_up}."
+      </p>
+    }
+    <ul class="prospects">
+      for prospect in outlook.prospects(game.seated, seat) {
+        <ProspectLine prospect={prospect} is_chosen={guest.intent == prospect.role}/>
+      }
+    </ul>
+    <Progress child={person}/>
+    <Pulls child={person}/>
+  </li>
+}
+
+fn standing(guest: Guest) -> Text {
+  if guest.person.role is some(role) { return "Age {guest.age}, the family's {noun(role)}" }
+  if guest.is_shy() { "Age {guest.age}, and shy" } else { "Age {guest.age}" }
+}
+
+view Requests(guest: Guest) {
+  person = guest.person
+
+  <div class="requests">
+    <select
+      aria-label="Job for {person.name}"
+      value={guest.job?.name else ""}
+      on.change={game.give_job(person.id, Job.from_name(value))}
+    >
+      <option value="">"No job"</option>
+      for job in Job.all if can_do(job, guest.age, game.history.family) {
+        <option value={job.name}>{job_title(job)}</option>
+      }
+    </select>
+    <button
+      aria-label="Ask {person.name} for the story"
+      aria-pressed={guest.is_teller}
+      on.click={game.ask_for_story(if guest.is_teller { none } else { person.id })}
+    >
+      <Icon name={icons.book_open}/>
+      "Story"
+    </button>
+  </div>
+}
+
+fn job_title(job: Job) -> Text {
+  role = job.role else return "{job.label} (kitchen)"
+  "{job.label} ({noun(role)}{if game.history.family.has_room_for(role) { ", free" } else { "" }})"
+}
+
+view ProspectLine(prospect: Prospect, is_chosen: Bool) {
+  <li class.doomed={not prospect.is_hopeful}>
+    <span>
+      match prospect.cue {
+        :story => "Tells the story as "
+        :job if not is_chosen => "Has a job as "
+        else => "Wants to try "
+      }
+      <RoleName role={prospect.role}/>
+    </span>
+    <small>{prospect.text}</small>
+  </li>
+}
+
+view Progress(child: Person) {
+  for role in outlook.within_reach(game.history.family, child) {
+    tokens = child.tokens_for(role)
+    <label class="progress role-{role.name}">
+      <span>{role.label}</span>
+      <progress max={tokens_for_a_role} value={tokens}></progress>
+      <span class="number">"{tokens} of {tokens_for_a_role}"</span>
+    </label>
+  }
+}
+
+// Shows the two things that a child's choice is made from.
+view Pulls(child: Person) {
+  <details>
+    <summary>"How {child.name} chooses"</summary>
+    <ol class="pulls">
+      for role in outlook.by_appeal(game.history.family, child) {
+        feeling = choice.encouragement(child.attempts, role)
+        <li>
+          <RoleName role={role}/>
+          <small>
+            "leaning {choice.leaning(child.leanings, role)}"
+            if feeling > 0 {
+              " + attention {feeling}"
+            } else if feeling < 0 {
+              " − neglect {-feeling}"
+            }
+          </small>
+        </li>
+      }
+    </ol>
+  </details>
+}
