@@ -42,5 +42,10 @@
 .cameo { flex: none; width: 3.2rem; height: 3.2rem; border-radius: 50%; background: #ecdfc4 }
 
 h2, h3 { font-family: var(--font-heading) }
-body { background: light-dark(#f6eedf, #1e1815) }
+html, body { background: light-dark(#f6eedf, #1e1815) }
 main { display: grid; grid-template-columns: minmax(0, 1fr); gap: .9rem; max-width: 76rem; margin: auto; padding: 0 1rem 3rem }
+
+.heading { display: flex; flex-wrap: wrap; justify-content: space-between; align-items: center; gap: .5rem 1rem }
+.heading hgroup { display: flex; flex-wrap: wrap; align-items: baseline; gap: 0 .8rem }
+.heading h2 { margin: 0; font-size: 1.7rem }
+.heading p { margin: 0; color: var(--muted-foreground) }

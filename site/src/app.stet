@@ -1,9 +1,5 @@
-import ./game
-import ./planner { Planner }
+import ./dining { Dining }
 
 view Page() {
-  <main>
-    <h1>"The {game.surname} family, {game.year}"</h1>
-    <Planner/>
-  </main>
+  <main><Dining/></main>
 }

@@ -17,7 +17,12 @@ data Saved {
 
 Saved is Json
 
-live store = storage.slot("family", Saved {})
+// A dinner is saved as soon as it's served, so watching it is only a replay of the last evening.
+pub type Phase = planning | watching | photograph
+
+pub var phase = Phase.planning
+
+live store = storage.slot("family", Saved {}, on.outside_change: @phase = :planning)
 live seed = @store.value.seed
 live plans = @store.value.plans
 
@@ -44,3 +49,35 @@ pub fn give_chore(job: Job, id: Id?) {
 }
 
 pub fn ask_for_story(teller: Id?) { revise(it => it.teller = teller) }
+
+pub fn serve() {
+  if @phase != :planning or @history.is_finished() { return }
+  record([@draft])
+  @phase = :watching
+}
+
+pub fn take_photograph() { @phase = :photograph }
+
+pub fn move_on() { @phase = :planning }
+
+// Takes the last dinner back, and lays the table as it was.
+pub fn take_back() {
+  if @phase != :photograph { return }
+  served = @plans.size
+  @store.change(saved => {
+    if saved.plans.size == served and saved.plans.pop() is some(plan) { saved.draft = plan }
+  })
+
+  @phase = :planning
+}
+
+// Plans are dropped if another tab has moved the game on since they were made.
+fn record(new_plans: [Plan]) {
+  (family_seed, served) = (@seed, @plans.size)
+  @store.change(saved => {
+    if saved.seed == family_seed and saved.plans.size == served and new_plans.last() is some(last) {
+      saved.plans.extend(new_plans)
+      saved.draft = copy last
+    }
+  })
+}

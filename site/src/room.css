@@ -37,7 +37,7 @@
 .leaf-1 { fill: #c9dbc0 }
 .leaf-2 { fill: #f3dc9b }
 .drape { fill: #7a4a1c1c }
-.hem { stroke: #ece0ca; stroke-width: 14; stroke-linecap: round; stroke-dasharray: 0 14 }
+.hem { stroke: #ece0ca; stroke-width: 11; stroke-linecap: round; stroke-dasharray: 0 11 }
 
 .plate { fill: white; stroke: #b9c4cf; stroke-width: 1.5 }
 .soup { fill: #e08a3c }

@@ -95,7 +95,7 @@ pub view Table(seats: Int) {
     />
   }
   <rect class="drape" x={-edge} y="36" width={2 * edge} height="64"/>
-  <path class="hem" d="M{7 - edge} 100H{edge - 6}"/>
+  <path class="hem" d="M{5 - edge} 100H{edge - 4}"/>
 }
 
 pub view Dish(course: Course) {

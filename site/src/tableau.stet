@@ -30,6 +30,40 @@ pub fn before_dinner(year: Int, guests: [Guest]) -> Tableau {
   Tableau { year, course: :soup, poses, tokens: unspent(guests) }
 }
 
+// The table just as the turn at this position has been taken.
+pub fn during(evening: Evening, at: Size) -> Tableau {
+  dinner = evening.dinner
+  poses = List.filled_by(dinner.guests.size, seat => reaction(evening, at, seat))
+  Tableau {
+    year: dinner.year,
+    course: dinner.turns[at].course,
+    poses,
+    tokens: tokens_after(dinner, at + 1),
+  }
+}
+
+// Everyone within earshot looks at the performer, or else at whoever upstages them.
+fn reaction(evening: Evening, at: Size, seat: Seat) -> Pose {
+  dinner = evening.dinner
+  (guest, turn, gifts) = (dinner.guests[seat], dinner.turns[at], dinner.gifts_to(at))
+  is_watching = turn.upstaged_by is not none or attention.notices(dinner.guests, seat, turn)
+  mood: Mood = if seat == turn.seat {
+    if gifts.is_empty() { :glum } else { :speaking }
+  } else if gifts.any(gift => gift.from == seat) {
+    :beaming
+  } else {
+    :calm
+  }
+
+  Pose {
+    guest,
+    crown: crown(evening, seat, at + 1),
+    place: guest.place(turn.course),
+    mood,
+    gaze: if is_watching { ((turn.upstaged_by else turn.seat) - seat).clamp(-1, 1) } else { 0 },
+  }
+}
+
 // The photograph is taken at the very end, with everyone fetched back to the table.
 pub fn portrait(evening: Evening) -> Tableau {
   dinner = evening.dinner

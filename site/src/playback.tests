@@ -1,0 +1,68 @@
+import test_tabs { BrowserTab, css, open_tab, wait }
+
+with test_tabs
+
+fn narration(tab: BrowserTab) -> Text { tab.texts(css(".narration p")).join("") }
+
+fn skip_to(tab: BrowserTab, opening: Str) {
+  while not narration(tab).starts_with(opening) { tab.click("Next") }
+}
+
+test "a dinner plays by itself, pauses, and ends with the photograph" {
+  tab = open_tab("/")
+  tab.click("Serve dinner")
+  expect narration(tab) == "Everybody sits down." and tab.count(css(".token.won")) == 0
+  wait(1.5s)
+  expect narration(tab) == "Umar made eleven puns about soup. Priya and Mabel laughed."
+  expect tab.texts(css(".bubble")) == ["Souper. Simply souper."]
+  expect tab.texts(css(".narration .won")) == ["3 tokens"] and tab.count(css(".token.won")) == 3
+
+  tab.click("Pause")
+  wait(1m)
+  expect narration(tab).starts_with("Umar")
+  tab.click("Play")
+  wait(1m)
+  expect tab.is_visible("On to 1965")
+}
+
+test "whoever is washing up, or in bed, leaves the table for that course" {
+  tab = open_tab("/")
+  tab.type("Wash up", "Alfie")
+  tab.type("Tell the story", "Priya")
+  tab.click("Serve dinner")
+  skip_to(tab, "Mabel")
+  expect tab.count(css(".sitter[data-place=table]")) == 8
+  skip_to(tab, "Hugo")
+  expect tab.attribute(css(".sitter[data-place=kitchen]"), "data-name") == "Alfie"
+  skip_to(tab, "Priya told a story")
+  expect tab.count(css(".sitter[data-place=table]")) == 7
+  expect tab.attribute(css(".sitter[data-place=bed]"), "data-name") == "Sadie"
+  expect tab.count(css(".token")) == 15 and tab.count(css(".token.won")) == 15
+}
+
+test "a reload in the middle of dinner keeps that dinner, and the plan carries over" {
+  tab = open_tab("/")
+  tab.type("Job for Gus", "piano")
+  tab.click("Serve dinner")
+  wait(5s)
+  tab.reload()
+  expect tab.is_visible("The Marlowe family, 1965") and tab.value("Job for Gus") == "piano"
+}
+
+test "a year can be tried again, from the same plan" {
+  tab = open_tab("/")
+  tab.type("Job for Gus", "piano")
+  tab.click("Serve dinner")
+  tab.click("Skip to the photograph")
+  tab.click("Try this year again")
+  expect tab.is_visible("The Marlowe family, 1964") and tab.value("Job for Gus") == "piano"
+  expect tab.count(css(".progress")) == 0
+}
+
+test "two tabs share one game, and neither loses the other's dinner" {
+  (first, second) = (open_tab("/"), open_tab("/"))
+  first.click("Serve dinner")
+  second.click("Serve dinner")
+  expect first.is_visible("The Marlowe family, 1966") and first.is_visible("Serve dinner")
+  expect second.is_visible("The Marlowe family, 1965") and second.is_visible("Pause")
+}
