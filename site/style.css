@@ -49,3 +49,14 @@ main { display: grid; grid-template-columns: minmax(0, 1fr); gap: .9rem; max-wid
 .heading hgroup { display: flex; flex-wrap: wrap; align-items: baseline; gap: 0 .8rem }
 .heading h2 { margin: 0; font-size: 1.7rem }
 .heading p { margin: 0; color: var(--muted-foreground) }
+
+.leaf-of-album { padding: clamp(.9rem, 3vw, 2rem); border-radius: 6px 14px 14px 6px; background: light-dark(#ebdfc6, #2b231e) }
+.developing { max-width: 54rem; margin-inline: auto }
+.ledger { display: grid; grid-template-columns: minmax(0, 1fr); gap: .6rem }
+.ledger h3 { font-size: 1.2rem }
+
+@media (prefers-reduced-motion: no-preference) {
+  .developing .scene { animation: develop 1.6s ease-out }
+}
+
+@keyframes develop { from { opacity: .05 } }

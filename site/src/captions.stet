@@ -40,6 +40,15 @@ pub fn caption(memory: Memory, year: Int) -> Caption? {
   Caption { subject: memory.owner, text: sentences.join(" "), note }
 }
 
+// The captions of those with something new to tell, the most notable first.
+pub fn notable(memories: [Memory], year: Int) -> List<Caption> {
+  written = memories.filter_map(memory => caption(memory, year)).sorted_by(it => -Int(it.note))
+  news = written.filter(it => it.note != :routine)
+
+  // Even a quiet year gets a line or two, from the youngest there.
+  if news.is_empty() { written.reversed()[..min(2, written.size)] } else { news }
+}
+
 fn tries(moments: [Moment]) -> List<Try> {
   moments.filter_map(moment => {
     :deed(deed) = moment.what else return none

@@ -4,6 +4,7 @@ import storage
 import ./chronicle { Chronicle }
 import ./family { Id }
 import ./guests
+import ./memory { Memory }
 import ./plan { Plan }
 import ./roles { Job }
 
@@ -28,6 +29,7 @@ live plans = @store.value.plans
 
 pub live surname = @store.value.surname
 pub live history = Chronicle(@seed, @plans)
+pub live memories = @history.family.people.map(person => Memory(@history, person.id))
 pub live year = @history.year()
 pub live draft = @store.value.draft.fitted(@history.family, @year)
 pub live seated = guests.seat(@history.family, @draft, @year)

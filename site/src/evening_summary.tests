@@ -1,0 +1,58 @@
+import test_tabs { BrowserTab, css, open_tab }
+
+with test_tabs
+
+// The seats are Priya, Umar, Mabel, Sadie, Gus, Hugo, Walt and Alfie.
+fn after_first_dinner() -> BrowserTab {
+  tab = open_tab("/")
+  tab.type("Job for Gus", "piano")
+  tab.type("Wash up", "Alfie")
+  tab.click("Serve dinner")
+  tab.click("Skip to the photograph")
+  tab
+}
+
+fn column(tab: BrowserTab, number: Int) -> List<Text> {
+  tab.texts(css(".ledger tbody td:nth-child({number})"))
+}
+
+test "the ledger accounts for each adult's three tokens" {
+  tab = after_first_dinner()
+  expect column(tab, 2) == ["Umar", "Walt", "Mabel", "Priya", "Sadie", "Gus", "Gus", "Hugo"]
+  expect column(tab, 4) == ["3", "3", "0", "2", "2", "3", "0", "2"]
+
+  // Alfie misses the pudding, so the only turn that he's near enough to notice is Walt's.
+  expect column(tab, 5) == [
+    "Priya 2, Mabel 1", "Alfie 3", "Nobody", "Umar 1, Mabel 1", "Umar 1, Mabel 1",
+    "Priya 1, Umar 1, Walt 1", "Nobody", "Walt 2",
+  ]
+}
+
+test "the photograph shows the tokens over the heads of those who won them" {
+  tab = after_first_dinner()
+  halos = ["Priya", "Umar", "Mabel", "Sadie", "Gus", "Hugo", "Walt", "Alfie"].map(name => {
+    column_of = tab.bounding_box(css(".sitter[data-name={name}]"))
+    tab.bounding_boxes(css(".token"))
+      .count(token => column_of.x < token.x + token.width / 2.0 < column_of.x + column_of.width)
+  })
+
+  expect halos == [2, 3, 0, 2, 3, 2, 3, 0]
+}
+
+test "each child gets a caption, and next year's cards count the tokens" {
+  tab = after_first_dinner()
+  expect tab.texts(css("figcaption p")) == [
+    "At 10, Hugo introduced an invisible friend. Only Walt went misty.",
+    "Handed a job, shy Gus played the piano. Priya, Umar and Walt applauded. He also explained how to live on the moon, unnoticed.",
+    "At 4, Sadie put on a puppet show with two socks. Umar and Mabel applauded.",
+  ]
+
+  // Hugo's tokens were for Alfie's role, so they bring him no nearer to one of his own.
+  tab.click("On to 1965")
+  expect tab.texts(css(".progress")) == ["Entertainer 3 of 18", "Entertainer 2 of 18"]
+
+  tab.click("How Gus chooses")
+  expect tab.texts(css(".child[data-name=Gus] .pulls li"))
+      .filter(it => it.contains("Entertainer") or it.contains("Dreamer"))
+    == ["Entertainer leaning 1 + attention 3", "Dreamer leaning 4 − neglect 3"]
+}
