@@ -60,3 +60,7 @@ main { display: grid; grid-template-columns: minmax(0, 1fr); gap: .9rem; max-wid
 }
 
 @keyframes develop { from { opacity: .05 } }
+
+.bulletin { display: flex; flex-wrap: wrap; gap: .3rem 1.5rem; margin: 0; padding: .5rem .9rem; border-left: 4px solid var(--gold); border-radius: 0 8px 8px 0; background: var(--card); font: 1.05rem / 1.4 var(--font-heading); list-style: none }
+p.bulletin { display: block; max-width: none }
+.bulletin li { margin: 0 }

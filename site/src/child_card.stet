@@ -4,7 +4,7 @@ import ./cameo { Cameo }
 import ./choice
 import ./dinner { tokens_for_a_role }
 import ./emblems { RoleName }
-import ./family { Person }
+import ./family { Person, age_of_adulthood }
 import ./game
 import ./guests { Guest, Seat }
 import ./outlook { Prospect }
@@ -42,6 +42,7 @@ pub view ChildCard(guest: Guest, seat: Seat) {
 
 fn standing(guest: Guest) -> Text {
   if guest.person.role is some(role) { return "Age {guest.age}, the family's {noun(role)}" }
+  if guest.age == age_of_adulthood - 1 { return "Age {guest.age}, with one last chance" }
   if guest.is_shy() { "Age {guest.age}, and shy" } else { "Age {guest.age}" }
 }
 

@@ -46,3 +46,17 @@ pub fn Chronicle.serve(edit self, plan: Plan) {
     @news = years.pass(edit @family, year + 1, edit rng)
   }
 }
+
+// Serves the same plan year after year, until a child wins a role or there's news. Returns the
+// plans as they were fitted to each year.
+pub fn Chronicle.coast(edit self, plan: Plan) -> List<Plan> {
+  var served = List<Plan>()
+  while not @is_finished() {
+    fitted = (served.last() else plan).fitted(@family, @year())
+    @serve(fitted)
+    served.push(fitted)
+    if not @news.is_empty() or @evenings.last()?.triumphs.is_empty() == false { break }
+  }
+
+  served
+}

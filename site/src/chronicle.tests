@@ -46,3 +46,20 @@ test "every wedding opens a new role, and nobody comes back from a parting" {
 test "there's no dinner after the last exposure" {
   expect Chronicle(1, List.filled(40, Plan {})).evenings.size == 36
 }
+
+test "coasting stops at the first year with a triumph or with news, and can be replayed" {
+  seed = u32(each(0..5))
+  var chronicle = Chronicle(seed), plans = List<Plan>()
+  while not chronicle.is_finished() {
+    start = chronicle.evenings.size
+    plans.append(chronicle.coast(Plan {}))
+    stretch = chronicle.evenings[start..]
+    expect stretch[1..].all(evening => evening.news.is_empty())
+    expect stretch[..stretch.size - 1].all(evening => evening.triumphs.is_empty())
+
+    has_triumph = not stretch[stretch.size - 1].triumphs.is_empty()
+    expect has_triumph or not chronicle.news.is_empty() or chronicle.is_finished()
+  }
+
+  expect Chronicle(seed, plans) == chronicle
+}

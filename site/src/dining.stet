@@ -1,5 +1,9 @@
 // The dinner screen, which goes round from planning to watching to the photograph.
 import icons { Icon }
+import ./attention { tokens_per_adult }
+import ./bulletin
+import ./dinner { tokens_for_a_role }
+import ./emblems { RoleName }
 import ./chronicle { Evening }
 import ./evening_summary { EveningSummary }
 import ./founding { first_year }
@@ -18,11 +22,44 @@ pub view Dining() {
 
 view Before() {
   <Heading year={game.year}>
-    <button class="primary" on.click={game.serve()}>
+    if game.year > first_year {
+      <button
+        data-tip="Keeps to this plan until a child wins a role or there's family news"
+        on.click={game.let_years_pass()}
+      >
+        <Icon name={icons.fast_forward}/>
+        "Let the years pass"
+      </button>
+    }
+    <button class="primary" autofocus={game.year > first_year} on.click={game.serve()}>
       <Icon name={icons.utensils}/>"Serve dinner"
     </button>
   </Heading>
+  <Bulletin/>
   <Planner/>
+}
+
+view Bulletin() {
+  live items = bulletin.items(game.history)
+
+  if game.year == first_year {
+    <p class="bulletin">
+      "Each grown-up has {tokens_per_adult} gold tokens of attention to give, and a child who wins {tokens_for_a_role} for a free role grows into it. "
+      "Drag people into their seats, hand out jobs, and ask someone for a story. "
+      if game.seated.first_where(guest => guest.is_shy()) is some(guest) {
+        <b>"Could shy {guest.person.name} become the entertainer?"</b>
+      }
+    </p>
+  } else if not @items.is_empty() {
+    <ul class="bulletin" aria-label="Family news">
+      for item in @items {
+        <li>
+          {item.text}
+          if item.opened is some(role) { " That opens the role of " <RoleName role={role}/> }
+        </li>
+      }
+    </ul>
+  }
 }
 
 view During(evening: Evening) {

@@ -58,6 +58,13 @@ pub fn serve() {
   @phase = :watching
 }
 
+pub fn let_years_pass() {
+  if @phase != :planning or @history.is_finished() { return }
+  var future = copy @history
+  record(future.coast(@draft))
+  @phase = :photograph
+}
+
 pub fn take_photograph() { @phase = :photograph }
 
 pub fn move_on() { @phase = :planning }

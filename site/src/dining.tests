@@ -1,0 +1,37 @@
+import test_tabs { BrowserTab, css, open_tab }
+
+with test_tabs
+
+fn dine(tab: BrowserTab, year: Int) {
+  tab.click("Serve dinner")
+  tab.click("Skip to the photograph")
+  tab.click("On to {year + 1}")
+}
+
+test "a wedding adds a chair, a leaf and a role" {
+  tab = open_tab("/")
+  dine(tab, 1964)
+  expect tab.count(css(".bulletin")) == 0 and tab.count(css(".leaf")) == 0
+  dine(tab, 1965)
+  expect tab.texts(css(".bulletin li")) == [
+    "Umar has married Cleo. That opens the role of Gossip",
+    "It's time for another leaf in the table.",
+  ]
+
+  expect tab.count(css(".leaf")) == 1 and tab.count(css(".token")) == 18
+  expect tab.texts(css(".seat-card b"))[1..3] == ["Umar", "Cleo"]
+  expect tab.texts(css(".holders li")).last() == "Gossip free"
+}
+
+test "the years pass until there's news, or a child wins a role" {
+  tab = open_tab("/")
+  tab.type("Job for Gus", "piano")
+  dine(tab, 1964)
+  for year in [1965, 1966, 1967] {
+    tab.click("Let the years pass")
+    expect tab.is_visible("The Marlowe family, {year}")
+    if year < 1967 { tab.click("On to {year + 1}") }
+  }
+
+  expect tab.has_text(css(".note-triumph"), "was now the family's entertainer")
+}
