@@ -43,7 +43,17 @@
 
 h2, h3 { font-family: var(--font-heading) }
 html, body { background: light-dark(#f6eedf, #1e1815) }
-main { display: grid; grid-template-columns: minmax(0, 1fr); gap: .9rem; max-width: 76rem; margin: auto; padding: 0 1rem 3rem }
+main, .masthead { max-width: 76rem; margin: auto; padding: 0 1rem }
+.screen { display: grid; grid-template-columns: minmax(0, 1fr); gap: .8rem; padding: .7rem 0 3rem }
+
+.masthead { display: flex; flex-wrap: wrap; align-items: center; gap: 0 2rem; padding-top: .4rem }
+.masthead h1 { margin: 0; color: var(--primary-text); font-size: 1.25rem; font-style: italic }
+.masthead [role=tablist] { border: 0; box-shadow: none }
+
+@media print {
+  .unprinted { display: none }
+  html, body { background: none }
+}
 
 .heading { display: flex; flex-wrap: wrap; justify-content: space-between; align-items: center; gap: .5rem 1rem }
 .heading hgroup { display: flex; flex-wrap: wrap; align-items: baseline; gap: 0 .8rem }
