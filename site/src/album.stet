@@ -3,6 +3,7 @@ import icons { Icon }
 import ./captions
 import ./family { Id }
 import ./game
+import ./life { Life }
 import ./photograph { Photograph }
 
 pub view Album() {
@@ -33,6 +34,9 @@ pub view Album() {
       </button>
     </div>
   </header>
+  if @subject is some(person) {
+    <Life person={person} age={game.history.last_age(person)}/>
+  }
   <Pages subject={@subject?.id}/>
 }
 

@@ -32,3 +32,34 @@ test "following someone shows only their dinners and their captions" {
   tab.type("Follow", "Follow everyone")
   expect tab.count(css(".year")) == 4 and tab.count(css(".faded")) == 0
 }
+
+test "a child's title page charts the tokens that the ledgers showed" {
+  tab = open_game([])
+  tab.type("Job for Gus", "piano")
+  var totals = List<Text>(), sum = 0
+  for year in 1964..=1967 {
+    tab.click("Serve dinner")
+    tab.click("Skip to the photograph")
+    names = tab.texts(css(".ledger tbody td:nth-child(2)"))
+    var won = 0
+    for row, tokens in tab.texts(css(".ledger tbody td:nth-child(4)")) {
+      if names[row] == "Gus" { won += tokens.to_int() else panic("not a number") }
+    }
+
+    totals.push("{won}")
+    sum += won
+    tab.click("On to {year + 1}")
+  }
+
+  tab.click("Album")
+  tab.type("Follow", "Follow Gus")
+  expect tab.texts(css(".life h3")) == ["How shy Gus became the family's entertainer"]
+  expect tab.texts(css(".childhood .total")) == totals
+  expect tab.texts(css("[data-age='7'] .total")) == totals[..1]
+  expect tab.texts(css(".life li")) == ["Entertainer {sum}", "Dreamer 0"]
+
+  // The bars are in proportion to their totals.
+  heights = tab.bounding_boxes(css(".childhood rect.role-entertainer")).map(box => box.height)
+  units = List.filled_by(4, i => heights[i] / (totals[i].to_float() else panic("not a number")))
+  expect units.all(unit => (unit - units[0]).abs() < 0.1)
+}

@@ -2,11 +2,11 @@
 // saved.
 import random
 import ./dinner { Dinner }
-import ./family { Family }
+import ./family { Family, Person }
 import ./founding { first_year }
 import ./guests
 import ./plan { Plan }
-import ./years { News, exposures }
+import ./years { News, exposures, last_year }
 
 // A dinner, the news that came before it, and the positions of the turns that won someone a role.
 pub data Evening { dinner: Dinner, news: List<News>, triumphs: List<Size> }
@@ -30,6 +30,13 @@ pub fn Chronicle.new(seed: u32, plans: [Plan] = []) -> Chronicle {
 pub fn Chronicle.year(self) -> Int { first_year + @evenings.size }
 
 pub fn Chronicle.is_finished(self) -> Bool { @evenings.size >= exposures }
+
+// A person's age now, or else at the last dinner that they came to.
+pub fn Chronicle.last_age(self, person: Person) -> Int {
+  if person.is_here() { return person.age_in(min(@year(), last_year)) }
+  last = @evenings.last_where(evening => evening.dinner.seat_of(person.id) is not none)
+  person.age_in(last?.dinner.year else panic("nobody leaves before their first dinner"))
+}
 
 pub fn Chronicle.serve(edit self, plan: Plan) {
   // What's in the album is never rewritten.
