@@ -27,10 +27,10 @@ test "following someone shows only their dinners and their captions" {
   expect tab.texts(css("figcaption p"))[0]
     .starts_with("Cleo sat down with the family for the first time.")
   expect tab.count(css("figcaption p")) == 2
-  expect tab.attribute(css("[data-year='1966'] .sitter:not(.faded)"), "data-name") == "Cleo"
+  expect tab.attribute(css("[data-year='1966'] .veil + .sitter"), "data-name") == "Cleo"
 
   tab.type("Follow", "Follow everyone")
-  expect tab.count(css(".year")) == 4 and tab.count(css(".faded")) == 0
+  expect tab.count(css(".year")) == 4 and tab.count(css(".veil")) == 0
 }
 
 test "a child's title page charts the tokens that the ledgers showed" {

@@ -1,5 +1,5 @@
 .life { display: flex; flex-wrap: wrap; align-items: center; gap: 1rem 2rem; break-inside: avoid }
-header { display: flex; flex: 1 1 20rem; align-items: center; gap: 1rem; margin: 0 }
+header { display: flex; flex-wrap: nowrap; flex: 1 1 20rem; align-items: center; gap: 1rem; margin: 0 }
 header :global(.cameo) { width: 6rem; height: 6rem }
 h3 { margin: 0; font-size: 1.5rem; line-height: 1.15 }
 hgroup p { margin: .2rem 0 .5rem; color: var(--muted-foreground) }

@@ -6,7 +6,7 @@
 .decade-1990 { --wall: #cbd9e6; --motif: #f6edc9; --motif-size: 6; --panel: #47627f; --trim: #d9a23a }
 
 .sitter[data-place=bed] { opacity: 0 }
-.sitter.faded { opacity: .45 }
+.veil { fill: var(--paper); opacity: .55 }
 
 .name-card rect { fill: white; stroke: #d9c9a9 }
 .name-card text { font: italic 18px var(--font-heading); fill: var(--ink); text-anchor: middle }

@@ -13,7 +13,7 @@ pub fn width(seats: Int) -> Int { max(1120, seats * seat_width + 310) }
 
 pub fn seat_x(seat: Seat, seats: Int) -> Int { (2 * seat + 1 - seats) * seat_width / 2 }
 
-// `children` is drawn on top. With a `focus`, everyone else is faded.
+// `children` is drawn on top. With a `focus`, everyone else is behind a veil.
 pub view Scene(
   tableau: Tableau,
   focus: Id? = none,
@@ -28,11 +28,13 @@ pub view Scene(
     for seat in 0..@seats {
       <g transform="translate({seat_x(seat, @seats)} 0)"><Chair/></g>
     }
-    // People are drawn in a fixed order, so that they can slide from one seat to another.
-    for seat in by_id(tableau.poses) key tableau.poses[seat].guest.person.id {
+    for seat in back_to_front(tableau.poses, focus) key tableau.poses[seat].guest.person.id {
       pose = tableau.poses[seat]
       x = if pose.place == :kitchen { room.doorway(@seats) } else { seat_x(seat, @seats) }
-      <Sitter pose={pose} x={x} focus={focus}/>
+      if focus == pose.guest.person.id {
+        <rect class="veil" x="-900" y="-300" width="1800" height="460"/>
+      }
+      <Sitter pose={pose} x={x}/>
     }
     <g transform="translate({room.doorway(@seats)} 0)"><Stove/></g>
     <Table seats={@seats}/>
@@ -55,17 +57,20 @@ pub view Scene(
   </svg>
 }
 
-fn by_id(poses: [Pose]) -> List<Seat> {
-  List.filled_by(poses.size, seat => Seat(seat)).sorted_by(seat => poses[seat].guest.person.id)
+// The order doesn't depend on the seating, which lets people slide from one chair to another.
+fn back_to_front(poses: [Pose], focus: Id?) -> List<Seat> {
+  List.filled_by(poses.size, seat => Seat(seat)).sorted_by(seat => {
+    id = poses[seat].guest.person.id
+    (focus == id, id)
+  })
 }
 
-view Sitter(pose: Pose, x: Int, focus: Id?) {
+view Sitter(pose: Pose, x: Int) {
   person = pose.guest.person
 
   <g
     class="sitter"
     data-place={pose.place.name}
-    class.faded={focus is not none and focus != person.id}
     data-name={person.name}
     style.transform="translateX({x}px)"
   >
