@@ -4,14 +4,13 @@ import ./captions
 import ./family { Id }
 import ./game
 import ./life { Life }
+import ./navigation
 import ./photograph { Photograph }
 
 pub view Album() {
-  var followed: Id? = none
-
   // Taking a dinner back can also take back the arrival of whoever was being followed.
   live people = game.history.family.people
-  live subject = @people.first_where(person => person.id == @followed)
+  live subject = @people.first_where(person => person.id == navigation.followed)
 
   <header class="heading">
     <hgroup>
@@ -22,7 +21,7 @@ pub view Album() {
       <select
         aria-label="Follow"
         value={@subject?.name else ""}
-        on.change={@followed = @people.first_where(person => person.name == value)?.id}
+        on.change={navigation.follow(@people.first_where(person => person.name == value)?.id)}
       >
         <option value="">"Follow everyone"</option>
         for person in @people {

@@ -1,34 +1,39 @@
-// The page's frame, with its two screens.
+// The page's frame, with its three screens.
 import widgets/tabs
 import widgets/tooltips
 import ./album { Album }
 import ./dining { Dining }
-
-table Screen | label: Str {
-  dinner     | "Dinner"
-  album      | "Album"
-}
-
-var screen = Screen.dinner
+import ./family_tree { FamilyTree }
+import ./game
+import ./navigation { Screen }
 
 view Page() {
-  <header class="masthead unprinted">
+  <header id="top" class="masthead unprinted">
     <h1>"Another Leaf in the Table"</h1>
     <tabs.Tabs
       id="screens"
       aria-label="Screens"
       items={Screen.all}
-      selected={@screen}
-      on.select={@screen = value}
+      selected={navigation.screen}
+      on.select={navigation.show(value)}
     >
       view label(tab) { {tab.label} }
     </tabs.Tabs>
   </header>
   <main>
     <tabs.Panel id="screens" class="screen">
-      match @screen {
+      match navigation.screen {
         :dinner => <Dining/>
         :album => <Album/>
+        :family => {
+          <header class="heading">
+            <hgroup>
+              <h2>"The {game.surname} family tree"</h2>
+              <p>"Choose someone to follow through the album."</p>
+            </hgroup>
+          </header>
+          <FamilyTree/>
+        }
       }
     </tabs.Panel>
   </main>

@@ -59,6 +59,10 @@ pub fn Family.new() -> Family {
 
 pub fn Family.here(self) -> List<Person> { @people.filter(person => person.is_here()) }
 
+pub fn Family.children_of(self, id: Id) -> List<Person> {
+  @people.filter(person => person.parents.has(id))
+}
+
 pub fn Family.holder(self, role: Role) -> Person? {
   @people.first_where(person => person.holds(role))
 }

@@ -52,7 +52,8 @@ fn chance_of_dying(age: Int) -> Int { max(0, 5 * (age - 75)) }
 // leaves the table without a next generation.
 fn chance_of_moving(family: Family, person: Person, year: Int) -> Int {
   (here, age) = (family.here(), person.age_in(year))
-  has_young_child = children(family, person).any(child => child.age_in(year) < age_of_adulthood)
+  has_young_child =
+    family.children_of(person.id).any(child => child.age_in(year) < age_of_adulthood)
   heirs = here.count(other => other.id != person.id and is_kin(other) and other.age_in(year) < 30)
   is_needed = has_young_child or heirs < 3 or here.size - 2 < fewest_seats
   if not is_kin(person) or age <= age_of_adulthood or 28 < age < 55 or is_needed { return 0 }
@@ -69,7 +70,7 @@ fn chance_of_marrying(family: Family, person: Person, year: Int) -> Int {
 }
 
 fn chance_of_a_baby(family: Family, person: Person, year: Int) -> Int {
-  born = children(family, person)
+  born = family.children_of(person.id)
   is_ready = born.size < 2 and born.all(child => child.age_in(year) >= 3)
   is_in_time = person.age_in(year) <= 38 and year <= last_year - 7
   if is_kin(person)
@@ -97,10 +98,6 @@ fn is_full(family: Family) -> Bool { family.here().size >= most_seats }
 
 fn unknown_roles(family: Family) -> List<Role> {
   Role.all.filter(role => not family.roles.has(role))
-}
-
-fn children(family: Family, person: Person) -> List<Person> {
-  family.people.filter(other => other.parents.has(person.id))
 }
 
 fn household(family: Family, person: Person) -> List<Id> {
