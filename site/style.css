@@ -39,7 +39,7 @@
 }
 .role-name svg { width: 1.05em; height: 1.05em }
 
-.cameo { flex: none; width: 3.2rem; height: 3.2rem; border-radius: 50%; background: #ecdfc4 }
+.cameo { flex: none; width: 3.2rem; height: 3.2rem; border-radius: 50%; background: #b9cdbb }
 
 h2, h3 { font-family: var(--font-heading) }
 html, body { background: light-dark(#f6eedf, #1e1815) }
@@ -48,7 +48,17 @@ main, .masthead { max-width: 76rem; margin: auto; padding: 0 1rem }
 
 .masthead { display: flex; flex-wrap: wrap; align-items: center; gap: 0 2rem; padding-top: .4rem }
 .masthead h1 { margin: 0; color: var(--primary-text); font-size: 1.25rem; font-style: italic }
+.masthead .row { gap: 0; margin-left: auto }
 .masthead [role=tablist] { border: 0; box-shadow: none }
+
+@media (max-width: 46rem) {
+  .masthead { gap: 0 .5rem }
+  .masthead [role=tablist] { order: 1; width: 100% }
+}
+
+.help { width: 40rem; max-width: calc(100vw - 2rem) }
+.help h2 { outline: none }
+.help h3 { font-size: 1.1rem }
 
 @media print {
   .unprinted { display: none }
@@ -57,7 +67,7 @@ main, .masthead { max-width: 76rem; margin: auto; padding: 0 1rem }
 
 .heading { display: flex; flex-wrap: wrap; justify-content: space-between; align-items: center; gap: .5rem 1rem }
 .heading hgroup { display: flex; flex-wrap: wrap; align-items: baseline; gap: 0 .8rem }
-.heading h2 { margin: 0; font-size: 1.7rem }
+.heading h2 { margin: 0; font-size: clamp(1.35rem, 4vw, 1.7rem); overflow-wrap: anywhere }
 .heading p { margin: 0; color: var(--muted-foreground) }
 
 .leaf-of-album { padding: clamp(.9rem, 3vw, 2rem); border-radius: 6px 14px 14px 6px; background: light-dark(#ebdfc6, #2b231e) }

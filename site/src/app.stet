@@ -1,13 +1,19 @@
 // The page's frame, with its three screens.
+import icons { Icon }
 import widgets/tabs
 import widgets/tooltips
 import ./album { Album }
+import ./dialogs { Help, NewFamily }
 import ./dining { Dining }
 import ./family_tree { FamilyTree }
 import ./game
 import ./navigation { Screen }
 
+type Popup = help | new_family
+
 view Page() {
+  var popup: Popup? = none
+
   <header id="top" class="masthead unprinted">
     <h1>"Another Leaf in the Table"</h1>
     <tabs.Tabs
@@ -19,6 +25,14 @@ view Page() {
     >
       view label(tab) { {tab.label} }
     </tabs.Tabs>
+    <div class="row">
+      <button class="ghost" aria-label="How to play" on.click={@popup = :help}>
+        <Icon name={icons.circle_question_mark}/><span class="wide-only">"How to play"</span>
+      </button>
+      <button class="ghost" aria-label="New family" on.click={@popup = :new_family}>
+        <Icon name={icons.house_plus}/><span class="wide-only">"New family"</span>
+      </button>
+    </div>
   </header>
   <main>
     <tabs.Panel id="screens" class="screen">
@@ -37,5 +51,10 @@ view Page() {
       }
     </tabs.Panel>
   </main>
+  match @popup {
+    some(:help) => <Help on.close={@popup = none}/>
+    some(:new_family) => <NewFamily on.close={@popup = none}/>
+    none => {}
+  }
   <tooltips.Tooltips/>
 }

@@ -5,6 +5,7 @@ import ./bulletin
 import ./dinner { tokens_for_a_role }
 import ./emblems { RoleName }
 import ./chronicle { Evening }
+import ./ending { Ending }
 import ./evening_summary { EveningSummary }
 import ./founding { first_year }
 import ./game
@@ -15,6 +16,8 @@ import ./years { exposures }
 pub view Dining() {
   if game.phase != :planning and game.history.evenings.last() is some(evening) {
     if game.phase == :watching { <During evening={evening}/> } else { <After evening={evening}/> }
+  } else if game.history.is_finished() {
+    <Ending/>
   } else {
     <Before/>
   }
@@ -76,7 +79,8 @@ view After(evening: Evening) {
   <Heading year={evening.dinner.year}>
     <button on.click={game.take_back()}><Icon name={icons.undo_2}/>"Try this year again"</button>
     <button class="primary" autofocus on.click={game.move_on()}>
-      "On to {game.year}"<Icon name={icons.arrow_right}/>
+      if game.history.is_finished() { "See how it turned out" } else { "On to {game.year}" }
+      <Icon name={icons.arrow_right}/>
     </button>
   </Heading>
   <EveningSummary evening={evening}/>

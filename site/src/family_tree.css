@@ -24,7 +24,7 @@ path { fill: none; stroke: #a98e6c; stroke-width: 2; vector-effect: non-scaling-
   line-height: 1.2;
 }
 
-.relative :global(.cameo) { width: 4rem; height: 4rem; outline: 2px solid #a98e6c; background: var(--paper) }
+.relative :global(.cameo) { width: 4rem; height: 4rem; outline: 2px solid #a98e6c }
 .relative:hover :global(.cameo) { outline: 3px solid var(--primary) }
 .relative :global(.role-name) { font-size: .72rem }
 .relative :global(.role-name svg) { display: none }

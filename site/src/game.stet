@@ -80,6 +80,11 @@ pub fn take_back() {
   @phase = :planning
 }
 
+pub fn start_over(new_surname: Str) {
+  @store.set(Saved { surname: new_surname, seed: u32(Random.below(1_000_000_000)) })
+  @phase = :planning
+}
+
 // Plans are dropped if another tab has moved the game on since they were made.
 fn record(new_plans: [Plan]) {
   (family_seed, served) = (@seed, @plans.size)

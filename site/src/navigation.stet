@@ -16,3 +16,5 @@ pub fn follow(id: Id?) {
   (@followed, @screen) = (id, :album)
   Window.scroll_to("top")
 }
+
+pub fn reset() { (@followed, @screen) = (none, :dinner) }

@@ -1,0 +1,56 @@
+// What's shown once the roll of film is used up.
+import icons { Icon }
+import ./cameo { Cameo }
+import ./family { Person, age_of_adulthood }
+import ./founding { first_year }
+import ./game
+import ./life
+import ./navigation
+import ./photograph { Photograph }
+import ./years { last_year }
+
+pub view Ending() {
+  live raised = game.history.family.people.filter(person => not person.attempts.is_empty())
+  live evenings = game.history.evenings
+
+  <header class="heading">
+    <hgroup>
+      <h2>"The {game.surname} family, {first_year} to {last_year}"</h2>
+      <p>"That was the last picture on the roll."</p>
+    </hgroup>
+    <button class="primary" autofocus on.click={navigation.follow(none)}>
+      <Icon name={icons.book_image}/>"Open the album"
+    </button>
+  </header>
+  <div class="leaf-of-album then-and-now">
+    if @evenings is [first, .., last] {
+      <Photograph evening={first} captions={[]}/>
+      <Photograph evening={last} captions={[]}/>
+    }
+  </div>
+  <p class="bulletin">{tally(@raised)}</p>
+  <ul class="lives">
+    for person in @raised {
+      age = game.history.last_age(person)
+      <li>
+        <button class="plain card" on.click={navigation.follow(person.id)}>
+          <Cameo person={person} age={age}/>
+          {life.title(person, age)}
+        </button>
+      </li>
+    }
+  </ul>
+}
+
+fn tally(raised: [Person]) -> Text {
+  placed = raised.count(person => person.role is not none)
+  young =
+    raised.count(person => person.role is none and person.age_in(last_year) < age_of_adulthood)
+  summary =
+    "Of the {raised.size} children who were raised at this table, {placed} grew into a role."
+  match young {
+    0 => summary
+    1 => "{summary} Another still has time."
+    else => "{summary} Another {young} still have time."
+  }
+}
