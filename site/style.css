@@ -42,7 +42,7 @@
 .cameo { flex: none; width: 3.2rem; height: 3.2rem; border-radius: 50%; background: #b9cdbb }
 
 h2, h3 { font-family: var(--font-heading) }
-html, body { background: light-dark(#f6eedf, #1e1815) }
+html, body { background: light-dark(#f6eedf, #120e0c) }
 main, .masthead { max-width: 76rem; margin: auto; padding: 0 1rem }
 .screen { display: grid; grid-template-columns: minmax(0, 1fr); gap: .8rem; padding: .7rem 0 3rem }
 
@@ -57,7 +57,7 @@ main, .masthead { max-width: 76rem; margin: auto; padding: 0 1rem }
 }
 
 .help { width: 40rem; max-width: calc(100vw - 2rem) }
-.help h2 { outline: none }
+.help h2 { outline: none; font-size: 1.5rem }
 .help h3 { font-size: 1.1rem }
 
 @media print {

@@ -32,7 +32,7 @@ pub view ChildCard(guest: Guest, seat: Seat) {
     }
     <ul class="prospects">
       for prospect in outlook.prospects(game.seated, seat) {
-        <ProspectLine prospect={prospect} is_chosen={guest.intent == prospect.role}/>
+        <ProspectLine prospect={prospect} guest={guest}/>
       }
     </ul>
     <Progress child={person}/>
@@ -76,12 +76,13 @@ fn job_title(job: Job) -> Text {
   "{job.label} ({noun(role)}{if game.history.family.has_room_for(role) { ", free" } else { "" }})"
 }
 
-view ProspectLine(prospect: Prospect, is_chosen: Bool) {
+view ProspectLine(prospect: Prospect, guest: Guest) {
   <li class.doomed={not prospect.is_hopeful}>
     <span>
       match prospect.cue {
         :story => "Tells the story as "
-        :job if not is_chosen => "Has a job as "
+        :job if guest.intent != prospect.role => "Has a job as "
+        _ if guest.person.role == prospect.role => "Sticks to being the "
         else => "Wants to try "
       }
       <RoleName role={prospect.role}/>

@@ -2,7 +2,7 @@
 import icons { Icon }
 import ./roles { Role }
 
-table drawing(role: Role) -> icons.Drawing {
+pub table drawing(role: Role) -> icons.Drawing {
   :joker       => icons.laugh
   :scholar     => icons.graduation_cap
   :gossip      => icons.ear

@@ -2,7 +2,7 @@
 
 .children {
   display: grid;
-  grid-template-columns: repeat(auto-fill, minmax(16rem, 1fr));
+  grid-template-columns: repeat(auto-fit, minmax(16rem, 1fr));
   gap: .9rem;
   margin: 0;
   padding: 0;
@@ -11,14 +11,14 @@
 
 aside { display: grid; gap: .45rem; padding: .9rem 1rem }
 h3 { margin: 0; font-size: 1.1rem }
-.picker + h3 { margin-top: .6rem }
 .picker { display: flex; justify-content: space-between; align-items: center; gap: .5rem }
 .picker select { width: 7.5rem }
 .picker span { display: grid; line-height: 1.2 }
 .picker small { color: var(--muted-foreground); font-weight: normal }
 
-.holders { display: grid; gap: .3rem; margin: 0; padding: 0; list-style: none }
-.holders li { display: flex; justify-content: space-between; align-items: center; margin: 0 }
+.roles { display: grid; grid-column: 1 / -1; gap: .6rem; padding: .9rem 1rem }
+.holders { display: grid; grid-template-columns: repeat(auto-fill, minmax(10.5rem, 1fr)); gap: .5rem 1rem; margin: 0; padding: 0; list-style: none }
+.holders li { display: flex; align-items: center; gap: .5rem; margin: 0 }
 .holders em { color: var(--primary-text); font-weight: 600 }
 
 @media (max-width: 46rem) {

@@ -12,10 +12,8 @@ pub view Planner() {
   <Seating/>
   <div class="planner">
     <Children/>
-    <aside class="card">
-      <Chores/>
-      <Holders/>
-    </aside>
+    <aside class="card"><Chores/></aside>
+    <section class="card roles"><Holders/></section>
   </div>
 }
 

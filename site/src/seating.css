@@ -33,13 +33,13 @@
   height: calc(30 * var(--unit));
   min-height: 0;
   margin: 0;
-  padding: 0 0 calc(8 * var(--unit));
-  background: none;
-  color: #7b6650;
+  padding: 0 calc(23.5 * var(--unit));
+  background: radial-gradient(circle, #8b7358 28%, transparent 34%) 50% 25% / calc(7 * var(--unit)) calc(7 * var(--unit)) repeat-x content-box;
   opacity: 1;
 }
 
 .seat-card {
+  position: relative;
   display: grid;
   place-content: center;
   justify-items: center;
@@ -59,10 +59,14 @@
   align-items: center;
   gap: .2em;
   color: var(--role, #6b5a4c);
-  font-size: calc(11.5 * var(--unit));
+  font-size: calc(11 * var(--unit));
   white-space: nowrap;
 }
-.seat-card :global(svg) { width: .9em; height: .9em; fill: currentColor }
+.seat-card small :global(svg) { width: .9em; height: .9em; fill: currentColor }
+
+.duties { position: absolute; top: calc(-15 * var(--unit)); left: calc(-3 * var(--unit)); display: flex; gap: 2px }
+.duties span { display: flex; padding: calc(4 * var(--unit)); border-radius: 50%; background: var(--role, var(--ink)); color: white }
+.duties :global(svg) { width: calc(14 * var(--unit)); height: calc(14 * var(--unit)) }
 
 .thought { color: var(--role) }
 .thought circle { fill: white; stroke: var(--role); stroke-width: 1.5 }

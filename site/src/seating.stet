@@ -65,6 +65,7 @@ view SeatCard(guest: Guest) {
   person = guest.person
 
   <div class="seat-card">
+    <Duties guest={guest}/>
     <b>{person.name}</b>
     if guest.is_adult() {
       <small class="role-{person.soft_spot.name}">
@@ -76,6 +77,28 @@ view SeatCard(guest: Guest) {
       <small>
         if guest.age == 0 { "newborn" } else { "age {guest.age}" }
       </small>
+    }
+  </div>
+}
+
+view Duties(guest: Guest) {
+  <div class="duties">
+    if guest.job is some(job) {
+      <span
+        class="role-{job.role?.name else "none"}"
+        role="img"
+        aria-label={job.label}
+        data-tip={job.label}
+      >
+        <Icon
+          name={if job.role is some(role) { emblems.drawing(role) } else { icons.cooking_pot }}
+        />
+      </span>
+    }
+    if guest.is_teller {
+      <span role="img" aria-label="Tells the story" data-tip="Tells the story">
+        <Icon name={icons.book_open}/>
+      </span>
     }
   </div>
 }

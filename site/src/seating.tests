@@ -26,6 +26,24 @@ test "a move that's given up changes nothing" {
   expect tab.attribute(css(".sitter[data-name=Gus]"), "style")?.contains("(44px)") == true
 }
 
+test "a place card shows its owner's job and the story" {
+  tab = open_tab("/")
+  tab.type("Job for Gus", "piano")
+  tab.click("Ask Gus for the story")
+  duties = ".sortable-row:nth-child(5) .duties"
+  expect tab.count(css(".duties span")) == 2
+  expect tab.attribute(css("{duties} :first-child[role=img]"), "aria-label") == "Play the piano"
+}
+
+test "on a phone the page fits, and the room starts with the children in view" {
+  tab = open_tab("/")
+  tab.resize(390, 800)
+  tab.reload()
+  expect not tab.overflows_horizontally(css("html"))
+  gus = tab.bounding_box(css(".sitter[data-name=Gus]"))
+  expect 100.0 < gus.x < 290.0
+}
+
 test "a person can be dragged by the head" {
   tab = open_tab("/")
   tab.resize(1280, 800)

@@ -1,4 +1,3 @@
-/* On a narrow screen the room scrolls sideways, so that the people stay large enough to pick up. */
 .stage { overflow-x: auto; border-radius: 14px; box-shadow: 0 2px 12px #3a2a2230 }
-.set { position: relative; min-width: calc(var(--width) * .76px); container-type: inline-size }
+.set { position: relative; container-type: inline-size }
 .overlay { position: absolute; inset: 0; --unit: calc(100cqw / var(--width)); color: var(--ink) }

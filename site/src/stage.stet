@@ -13,8 +13,16 @@ pub view Stage(
 ) {
   live width = scene.width(tableau.poses.size)
 
-  <div class="stage">
-    <div class="set" style.--width={@width} style.--seats={tableau.poses.size}>
+  // On a narrow screen the room scrolls sideways, so that the people stay large enough to pick up.
+  live least_pixels = @width * 3 / 4
+
+  task start_in_the_middle {
+    await next_draw()
+    Window.scroll("stage", max(0, @least_pixels - Window.size().0) / 2, 0)
+  }
+
+  <div id="stage" class="stage">
+    <div class="set" style.--width={@width} style.min-width="{@least_pixels}px">
       <Scene
         tableau={tableau}
         viewBox="{-@width / 2} {scene.top} {@width} {scene.height}"
