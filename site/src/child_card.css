@@ -1,5 +1,5 @@
 .child { display: flex; flex-direction: column; gap: .65rem; padding: .9rem 1rem }
-header { display: flex; align-items: center; gap: .7rem; margin: 0 }
+header { display: flex; flex-wrap: nowrap; align-items: center; gap: .7rem; margin: 0 }
 h3 { margin: 0; font-size: 1.3rem; line-height: 1.1 }
 hgroup p, .too-small { margin: 0; color: var(--muted-foreground); font-size: .85rem }
 .too-small { display: flex; align-items: center; min-height: 2.25rem }

@@ -12,3 +12,7 @@ text { fill: var(--muted-foreground); font-size: 13px; text-anchor: middle }
 .total { fill: var(--foreground); font-weight: 600 }
 rect, circle { fill: var(--role) }
 .best { color: white }
+
+@media (max-width: 30rem) {
+  text { font-size: 19px }
+}

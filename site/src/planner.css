@@ -16,9 +16,8 @@ h3 { margin: 0; font-size: 1.1rem }
 .picker span { display: grid; line-height: 1.2 }
 .picker small { color: var(--muted-foreground); font-weight: normal }
 
-.roles { display: grid; grid-column: 1 / -1; gap: .6rem; padding: .9rem 1rem }
-.holders { display: grid; grid-template-columns: repeat(auto-fill, minmax(10.5rem, 1fr)); gap: .5rem 1rem; margin: 0; padding: 0; list-style: none }
-.holders li { display: flex; align-items: center; gap: .5rem; margin: 0 }
+.holders { display: flex; flex-wrap: wrap; justify-content: center; gap: .4rem 1.2rem; margin: 0; padding: 0; list-style: none }
+.holders li { display: flex; align-items: center; gap: .35rem; margin: 0 }
 .holders em { color: var(--primary-text); font-weight: 600 }
 
 @media (max-width: 46rem) {

@@ -10,10 +10,10 @@ import ./seating { Seating }
 
 pub view Planner() {
   <Seating/>
+  <Holders/>
   <div class="planner">
     <Children/>
     <aside class="card"><Chores/></aside>
-    <section class="card roles"><Holders/></section>
   </div>
 }
 
@@ -71,8 +71,7 @@ view Picker(label: Str, hint: Str, people: [Guest], chosen: Id?, on.pick: Id?) {
 }
 
 view Holders() {
-  <h3>"Who's who"</h3>
-  <ul class="holders">
+  <ul class="holders" aria-label="Who holds each role">
     for role in game.history.family.roles {
       <li>
         <RoleName role={role}/>
