@@ -26,17 +26,17 @@ pub view Dining() {
 view Before() {
   <Heading year={game.year}>
     if game.year > first_year {
-      <button
+      <Step
         data-tip="Keeps to this plan until a child wins a role or there's family news"
-        on.click={game.let_years_pass()}
+        on.press={game.let_years_pass()}
       >
         <Icon name={icons.fast_forward}/>
         "Let the years pass"
-      </button>
+      </Step>
     }
-    <button class="primary" autofocus={game.year > first_year} on.click={game.serve()}>
+    <Step id="onward" class="primary" on.press={game.serve()}>
       <Icon name={icons.utensils}/>"Serve dinner"
-    </button>
+    </Step>
   </Heading>
   <Bulletin/>
   <Planner/>
@@ -67,23 +67,44 @@ view Bulletin() {
 
 view During(evening: Evening) {
   <Heading year={evening.dinner.year}>
-    <button class="primary" autofocus on.click={game.take_photograph()}>
+    <Step id="onward" class="primary" on.press={game.take_photograph()}>
       <Icon name={icons.camera}/>
       "Skip to the photograph"
-    </button>
+    </Step>
   </Heading>
-  <Playback evening={evening} on.finish={game.take_photograph()}/>
+  <Playback
+    evening={evening}
+    on.finish={
+      game.take_photograph()
+      Window.focus("onward")
+    }
+  />
 }
 
 view After(evening: Evening) {
   <Heading year={evening.dinner.year}>
-    <button on.click={game.take_back()}><Icon name={icons.undo_2}/>"Try this year again"</button>
-    <button class="primary" autofocus on.click={game.move_on()}>
+    <Step on.press={game.take_back()}><Icon name={icons.undo_2}/>"Try this year again"</Step>
+    <Step id="onward" class="primary" on.press={game.move_on()}>
       if game.history.is_finished() { "See how it turned out" } else { "On to {game.year}" }
       <Icon name={icons.arrow_right}/>
-    </button>
+    </Step>
   </Heading>
   <EveningSummary evening={evening}/>
+}
+
+// A button that moves the game on. Another takes its place at once, so the second half of a double
+// click is ignored, and the focus is handed to the new main button.
+view Step(children: view(), on.press, ...button) {
+  <button
+    on.click={
+      if event.click_count > 1 { return }
+      on.press()
+      Window.focus("onward")
+    }
+    ...
+  >
+    children()
+  </button>
 }
 
 view Heading(year: Int, children: view()) {

@@ -35,3 +35,27 @@ test "the years pass until there's news, or a child wins a role" {
 
   expect tab.has_text(css(".note-triumph"), "was now the family's entertainer")
 }
+
+test "a double click moves the game on by only one step" {
+  tab = open_tab("/")
+  tab.resize(1280, 800)
+  tab.double_click("Serve dinner")
+  tab.double_click("Skip to the photograph")
+  tab.double_click("On to 1965")
+  expect tab.is_visible("The Marlowe family, 1965") and tab.is_visible("Serve dinner")
+}
+
+test "the Enter key alone carries the game from one year to the next" {
+  tab = open_tab("/")
+  tab.focus("Serve dinner")
+  for _ in 0..3 { tab.press("enter") }
+  expect tab.is_visible("The Marlowe family, 1965") and tab.is_focused("Serve dinner")
+}
+
+test "coming back to the dinner by the arrow keys leaves the focus on the tabs" {
+  tab = open_tab("/")
+  dine(tab, 1964)
+  tab.click("Album")
+  tab.press("left")
+  expect tab.is_visible("Serve dinner") and tab.is_focused("Dinner")
+}

@@ -18,7 +18,7 @@ pub view Ending() {
       <h2>"The {game.surname} family, {first_year} to {last_year}"</h2>
       <p>"That was the last picture on the roll."</p>
     </hgroup>
-    <button class="primary" autofocus on.click={navigation.follow(none)}>
+    <button id="onward" class="primary" on.click={navigation.follow(none)}>
       <Icon name={icons.book_image}/>"Open the album"
     </button>
   </header>
