@@ -101,7 +101,9 @@ fn lead_sentence(now: Try, earlier: [Try]) -> (Text, Note) {
   won = earlier
     .filter(it => it.year == previous.year and it.deed.is_chosen)
     .sum(it => it.deed.givers.size)
-  if previous.deed.role == deed.role { return ("{persistence(won)}, {name} {told}", :effort) }
+  if previous.deed.role == deed.role {
+    return ("{persistence(won, now.year % 2 == 0)}, {name} {told}", :effort)
+  }
 
   if not alike.is_empty() and alike.all(it => not it.deed.is_chosen) {
     opening = "It had started as a job, but now {who.name}'s heart was in it."
@@ -112,17 +114,27 @@ fn lead_sentence(now: Try, earlier: [Try]) -> (Text, Note) {
   ("{wording.pursuit(previous.deed.role)} had fallen flat, so {name} {told}", :turning_point)
 }
 
-table persistence(tokens_last_time: Int) -> Str {
-  0..=1 => "Not put off yet"
-  2..=4 => "Warming to it"
-  else  => "Flushed with success"
+// Each opening has two forms, so that one year doesn't read just like the last.
+table persistence(tokens_last_time: Int, is_even_year: Bool) -> Str {
+  0..=1 | true  => "Not put off yet"
+  0..=1 | false => "Giving it another go"
+  2..=4 | true  => "Warming to it"
+  2..=4 | false => "A little bolder now"
+  _     | true  => "Flushed with success"
+  _     | false => "Sure of an audience"
 }
 
 fn crowning(now: Try, alike: [Try]) -> Text {
   role = noun(now.deed.role)
   first = alike.first() else return "In a single evening, the family had found its {role}."
-  child = if first.deed.is_shy { "The shy child" } else { "The child" }
-  "{child} who first {bit(first.who, first.deed).told} in {first.year} was now the family's {role}."
+  child = if first.deed.is_shy {
+    "a shy child of {first.who.age}"
+  } else {
+    "a child of {first.who.age}"
+  }
+
+  beginning = "It began in {first.year}, when {child} {bit(first.who, first.deed).told}."
+  "{beginning} Now {now.who.name} was the family's {role}."
 }
 
 fn aside(other: Try) -> Text {

@@ -20,12 +20,14 @@ test "the captions trace how a shy child became the entertainer" {
   plan.assign(gus, :piano)
   story = story_of(gus, List.filled(5, plan))
   expect story[0].starts_with("Handed a job, shy Gus played the piano.")
-  expect story[1].starts_with("It had started as a job, but now Gus's heart was in it.")
-  expect story[2].starts_with("Flushed with success, shy Gus played the piano.")
-  expect story[3].ends_with(
-    "The shy child who first played the piano in 1964 was now the family's entertainer."
+  expect story[1].starts_with(
+    "It had started as a job, but now Gus's heart was in it. He took requests"
   )
-  expect story[4].starts_with("Gus, the family's entertainer, played the piano.")
+  expect story[2].starts_with("Flushed with success, shy Gus got the whole chorus")
+  expect story[3].ends_with(
+    "It began in 1964, when a shy child of 7 played the piano. Now Gus was the family's entertainer."
+  )
+  expect story[4].starts_with("Gus, the family's entertainer, took requests")
 }
 
 test "a caption says who was in the way, and what was given up" {

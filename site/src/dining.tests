@@ -33,7 +33,7 @@ test "the years pass until there's news, or a child wins a role" {
     if year < 1967 { tab.click("On to {year + 1}") }
   }
 
-  expect tab.has_text(css(".note-triumph"), "was now the family's entertainer")
+  expect tab.has_text(css(".note-triumph"), "Now Gus was the family's entertainer")
 }
 
 test "a double click moves the game on by only one step" {
