@@ -1,3 +1,4 @@
+import ./roles { Role }
 import ./sample { played_carelessly }
 
 test "a whole game keeps the table within bounds, and the names apart" {
@@ -62,4 +63,46 @@ test "coasting stops at the first year with a triumph or with news, and can be r
   }
 
   expect Chronicle(seed, plans) == chronicle
+}
+
+// A slow reading of the rule, from the dinners' own records and not from what the child remembers.
+fn model_appeal(before: [Evening], child: Person, role: Role) -> Int {
+  var won = List<Int>()
+  for evening in before {
+    dinner = evening.dinner
+    for at, turn in dinner.turns {
+      if dinner.guests[turn.seat].person.id == child.id and turn.role == role {
+        won.push(dinner.gifts.count(gift => gift.turn == at))
+      }
+    }
+  }
+
+  leaning = child.leanings.get(role) else panic("a child is born with a leaning for every role")
+  leaning + won[max(0, won.size - 3)..].sum(tokens => 2 * tokens - 3)
+}
+
+test "in whole games, each child tries what leanings and earlier tokens make most appealing" {
+  chronicle = played_carelessly(u32(each(0..6)))
+  var known = Family().roles
+  for past, evening in chronicle.evenings {
+    for item in evening.news {
+      if item is :wedding(_, role) { known.push(role) }
+    }
+
+    for guest in evening.dinner.guests {
+      if not (3 <= guest.age < 18) { continue }
+      inborn = chronicle.family.people[guest.person.id]
+      expect guest.intent
+        == known.max_by(role => model_appeal(chronicle.evenings[..past], inborn, role))
+    }
+  }
+}
+
+// Only the seed and the plans are saved, so a change that fails this test rewrites people's albums.
+test "a saved game replays to the same family" {
+  people = Chronicle(1, List.filled(36, Plan {})).family.people
+  expect people.map(person => "{person.name} {person.role?.name else "-"}").join(", ")
+    == "Priya peacemaker, Alfie dreamer, Mabel helper, Walt scholar, Umar joker, Hugo -, Gus -, "
+      + "Sadie entertainer, Cleo -, Idris dreamer, Zadie -, Flo -, Kofi -, Pearl -, Ivan scholar, "
+      + "Leo rebel, Ines cook"
 }

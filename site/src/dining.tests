@@ -1,4 +1,5 @@
 import test_tabs { BrowserTab, css, open_tab }
+import ./visits { open_game, piano_years }
 
 with test_tabs
 
@@ -58,4 +59,25 @@ test "coming back to the dinner by the arrow keys leaves the focus on the tabs" 
   tab.click("Album")
   tab.press("left")
   expect tab.is_visible("Serve dinner") and tab.is_focused("Dinner")
+}
+
+test "several quiet years pass in one press, and each gets its photograph" {
+  tab = open_game(piano_years(4))
+  tab.click("Let the years pass")
+  expect tab.is_visible("The Marlowe family, 1970")
+  tab.click("Album")
+  expect tab.count(css(".year")) == 7
+}
+
+test "taking a dinner back takes back the baby who was being followed" {
+  tab = open_game(piano_years(2))
+  tab.click("Serve dinner")
+  tab.click("Skip to the photograph")
+  tab.click("Album")
+  tab.type("Follow", "Follow Idris")
+  expect tab.has_text(css(".empty"), "no photographs")
+  tab.click("Dinner")
+  tab.click("Try this year again")
+  tab.click("Album")
+  expect tab.value("Follow") == "" and tab.count(css(".year")) == 2
 }
