@@ -34,8 +34,8 @@ pub fn Chronicle.is_finished(self) -> Bool { @evenings.size >= exposures }
 // A person's age now, or else at the last dinner that they came to.
 pub fn Chronicle.last_age(self, person: Person) -> Int {
   if person.is_here() { return person.age_in(min(@year(), last_year)) }
-  last = @evenings.last_where(evening => evening.dinner.seat_of(person.id) is not none)
-  person.age_in(last?.dinner.year else panic("nobody leaves before their first dinner"))
+  last = @evenings.find_last_where(evening => evening.dinner.seat_of(person.id) is not none)
+  person.age_in(first_year + (last else panic("nobody leaves before their first dinner")))
 }
 
 pub fn Chronicle.serve(edit self, plan: Plan) {

@@ -15,3 +15,13 @@ test "the tree shows ages, roles and those who have gone, and leads to the album
   tab.click("Follow Alfie through the album")
   expect tab.texts(css(".life h3")) == ["Alfie, the family's dreamer"]
 }
+
+test "the lines join partners, and run from each child up to the right couple" {
+  tab = open_game([])
+  tab.click("Family")
+
+  // Umar is at 350, under grandparents at 150 and 250. Hugo is at 50, under parents at 100 and 200.
+  lines =
+    [0, 4, 5].map(id => tab.attribute(css(".tree > svg > path:nth-child({id + 1})"), "d") else "")
+  expect lines == ["M150 32H250", "M350 182V138H200V32", "M50 332V288H150V182"]
+}

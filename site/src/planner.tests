@@ -1,4 +1,5 @@
 import test_tabs { BrowserTab, css, open_tab }
+import ./visits { open_game, piano_years }
 
 with test_tabs
 
@@ -56,4 +57,10 @@ test "the roles are listed with their holders" {
   tab = open_tab("/")
   expect tab.texts(css(".holders li > :last-child"))
     == ["Umar", "Walt", "Mabel", "free", "Priya", "free", "Alfie"]
+}
+
+test "the thought bubbles match the cards, and a rival who's ahead is named" {
+  tab = open_game(piano_years(1))
+  expect tab.count(css(".thought.role-entertainer")) == 2 and tab.count(css(".thought")) == 3
+  expect outlook(tab, "Sadie") == ["Gus, who's further along, will steal it during the pudding."]
 }

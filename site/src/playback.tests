@@ -1,4 +1,5 @@
 import test_tabs { BrowserTab, css, open_tab, wait }
+import ./visits { open_game, piano_years }
 
 with test_tabs
 
@@ -65,4 +66,16 @@ test "two tabs share one game, and neither loses the other's dinner" {
   second.click("Serve dinner")
   expect first.is_visible("The Marlowe family, 1966") and first.is_visible("Serve dinner")
   expect second.is_visible("The Marlowe family, 1965") and second.is_visible("Pause")
+}
+
+test "a crown appears with the turn that wins it, and not before" {
+  tab = open_game(piano_years(3))
+  tab.click("Serve dinner")
+  while not narration(tab).starts_with("Gus") {
+    expect tab.count(css("[data-name=Gus] .crown")) == 0
+    tab.click("Next")
+  }
+
+  expect tab.count(css("[data-name=Gus] .crown.role-entertainer")) == 1
+  expect tab.is_visible("Gus is now the family's entertainer!")
 }
