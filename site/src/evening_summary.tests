@@ -50,9 +50,18 @@ test "each child gets a caption, and next year's cards count the tokens" {
   // Hugo's tokens were for Alfie's role, so they bring him no nearer to one of his own.
   tab.click("On to 1965")
   expect tab.texts(css(".progress")) == ["Entertainer 3 of 18", "Entertainer 2 of 18"]
+  expect tab.attribute(css("[data-name=Gus] progress"), "value") == "3"
 
   tab.click("How Gus chooses")
   expect tab.texts(css(".child[data-name=Gus] .pulls li"))
       .filter(it => it.contains("Entertainer") or it.contains("Dreamer"))
     == ["Entertainer leaning 1 + attention 3", "Dreamer leaning 4 − neglect 3"]
+}
+
+test "the children who won nothing look glum in the photograph" {
+  tab = open_tab("/")
+  tab.click("Serve dinner")
+  tab.click("Skip to the photograph")
+  glum = ["Hugo", "Gus", "Sadie"].map(name => tab.count(css("[data-name={name}] .mood-glum")))
+  expect glum == [1, 1, 0] and tab.count(css(".mood-glum")) == 2
 }

@@ -79,3 +79,12 @@ test "a crown appears with the turn that wins it, and not before" {
   expect tab.count(css("[data-name=Gus] .crown.role-entertainer")) == 1
   expect tab.is_visible("Gus is now the family's entertainer!")
 }
+
+test "the speech bubble is over the speaker" {
+  tab = open_tab("/")
+  tab.resize(1280, 800)
+  tab.click("Serve dinner")
+  skip_to(tab, "Hugo")
+  (bubble, hugo) = (tab.bounding_box(css(".bubble")), tab.bounding_box(css("[data-name=Hugo]")))
+  expect hugo.x < bubble.x + bubble.width / 2.0 < hugo.x + hugo.width
+}
