@@ -147,7 +147,7 @@ fn aside(other: Try) -> Text {
     ""
   }
 
-  "{they(who.gender)} also {bit(who, deed).told}{outcome}."
+  "{who.name} also {bit(who, deed).told}{outcome}."
 }
 
 // Says where an adult's attention went. The album is about the children, so they come first.

@@ -23,7 +23,7 @@ pub view Help(on.close) {
       "You can't tell children what to want. Each year they try whatever appeals most, going by the leanings they were born with and the attention they've had. Two tokens make a role more appealing, and fewer make it less so."
     </p>
     <p>
-      "A child who wins {tokens_for_a_role} tokens for a free role before turning {age_of_adulthood}, and who wants it, gets its paper crown. But anyone who holds a role steals it from a child, and so does another child who's trying it and is further along. Weddings and departures open more roles."
+      "A child who wins {tokens_for_a_role} tokens for a free role before turning {age_of_adulthood}, and who wants it, gets its paper crown. But whoever holds a role steals the attention for it while they're in the room, and so does another child who's trying it and is further along. Weddings and departures open more roles."
     </p>
     <h3>"What you decide"</h3>
     <ul>
@@ -37,7 +37,7 @@ pub view Help(on.close) {
       </li>
       <li>
         <b>"The story."</b>
-        " The teller gets an extra turn in their own manner, and the whole table listens."
+        " The teller gets an extra turn in their own manner, which carries to every seat. It can be stolen like any other."
       </li>
     </ul>
     <footer><button class="primary" on.click={on.close()}>"Back to the table"</button></footer>

@@ -43,7 +43,7 @@ test "each child gets a caption, and next year's cards count the tokens" {
   tab = after_first_dinner()
   expect tab.texts(css("figcaption p")) == [
     "At 10, Hugo introduced an invisible friend. Only Walt went misty.",
-    "Handed a job, shy Gus played the piano. Priya, Umar and Walt applauded. He also explained how to live on the moon, unnoticed.",
+    "Handed a job, shy Gus played the piano. Priya, Umar and Walt applauded. Gus also explained how to live on the moon, unnoticed.",
     "At 4, Sadie put on a puppet show with two socks. Umar and Mabel applauded.",
   ]
 

@@ -38,7 +38,7 @@ view Chores() {
   <h3>"The story and the kitchen"</h3>
   <Picker
     label="Tell the story"
-    hint="heard by all"
+    hint="reaches every seat"
     people={game.seated.filter(guest => guest.age >= age_of_staying_up)}
     chosen={game.draft.teller}
     on.pick={game.ask_for_story(value)}
