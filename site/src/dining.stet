@@ -92,12 +92,11 @@ view After(evening: Evening) {
   <EveningSummary evening={evening}/>
 }
 
-// A button that moves the game on. Another takes its place at once, so the second half of a double
-// click is ignored, and the focus is handed to the new main button.
+// A button that moves the game on. It's replaced at once, so it hands the focus to the new main
+// button.
 view Step(children: view(), on.press, ...button) {
   <button
     on.click={
-      if event.click_count > 1 { return }
       on.press()
       Window.focus("onward")
     }
