@@ -97,12 +97,3 @@ test "in whole games, each child tries what leanings and earlier tokens make mos
     }
   }
 }
-
-// Only the seed and the plans are saved, so a change that fails this test rewrites people's albums.
-test "a saved game replays to the same family" {
-  people = Chronicle(1, List.filled(36, Plan {})).family.people
-  expect people.map(person => "{person.name} {person.role?.name else "-"}").join(", ")
-    == "Priya peacemaker, Alfie dreamer, Mabel helper, Walt scholar, Umar joker, Hugo -, Gus -, "
-      + "Sadie entertainer, Cleo -, Idris dreamer, Zadie -, Flo -, Kofi -, Pearl -, Ivan scholar, "
-      + "Leo rebel, Ines cook"
-}

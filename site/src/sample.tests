@@ -29,7 +29,8 @@ pub fn child(id: Id, name: Str, intent: Role, won: Size = 0, is_shy: Bool = fals
   guest
 }
 
-// A plan that scatters the seats and jobs, and that often asks for the impossible.
+// A plan that scatters the seats and jobs, and that often asks for the impossible. The answers in
+// replay.tests depend on these plans.
 fn careless_plan(edit rng: random.Rng, family: Family) -> Plan {
   var plan = Plan { seating: family.people.map(person => person.id), teller: rng.below(20) }
   rng.shuffle(edit plan.seating)
