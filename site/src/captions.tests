@@ -2,8 +2,8 @@ import ./chronicle { Chronicle, Evening }
 import ./guests { Guest }
 import ./moments
 import ./plan { Plan }
-import ./roles { Course }
-import ./sample { played_carelessly }
+import ./sample { is_in_room, played_carelessly }
+import ./visits { piano_years }
 
 const umar = 4
 const hugo = 5
@@ -50,16 +50,6 @@ test "the uncle's caption has the piano only if he wasn't washing up" {
   expect not story_of(gus, [plan])[0].contains("Umar")
 }
 
-// This is worked out afresh from the job and the age, so as not to share a slip with `Guest.place`.
-fn is_in_room(guest: Guest, course: Course) -> Bool {
-  match course {
-    :soup => guest.job != :basting
-    :roast => guest.job != :custard
-    :pudding => guest.job != :dishes and guest.age >= 3
-    :story => guest.age >= 5
-  }
-}
-
 // The words for each of an evening's turns that a guest saw, and for each that they missed.
 fn seen_and_missed(evening: Evening, guest: Guest?) -> (List<Text>, List<Text>) {
   var seen = List<Text>(), missed = List<Text>()
@@ -99,5 +89,33 @@ test "in whole games, no caption has a turn that its subject missed" {
         expect is_known or not written.text.contains(told)
       }
     }
+  }
+}
+
+test "later years never change a caption" {
+  seed = u32(each(0..4))
+  finished = Chronicle(seed, piano_years(36))
+  var chronicle = Chronicle(seed)
+  for plan in piano_years(36) {
+    year = chronicle.year()
+    chronicle.serve(plan)
+    if year % 5 != 0 { continue }
+    for person in chronicle.family.people {
+      expect caption(Memory(chronicle, person.id), year)
+        == caption(Memory(finished, person.id), year)
+    }
+  }
+}
+
+test "a photograph has all the captions with news, the most notable first, or else two others" {
+  chronicle = played_carelessly(u32(each(0..4)))
+  memories = chronicle.family.people.map(person => Memory(chronicle, person.id))
+  for year in 1964..=1999 {
+    all = memories.filter_map(memory => caption(memory, year))
+    news = [Note.triumph, :turning_point, :arrival, :effort].flat_map(
+      note => all.filter(it => it.note == note)
+    )
+    expect notable(memories, year)
+      == if news.is_empty() { [all[all.size - 1], all[all.size - 2]] } else { news }
   }
 }

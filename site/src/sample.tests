@@ -6,8 +6,9 @@ import ./chronicle { Chronicle }
 import ./family { Family, Id, Person }
 import ./founding
 import ./guests { Guest }
+import ./looks { pick }
 import ./plan { Plan }
-import ./roles { Job, Role }
+import ./roles { Course, Job, Role }
 
 fn person(id: Id, name: Str, age: Int) -> Person {
   var rng = random.new(id)
@@ -42,4 +43,42 @@ pub fn played_carelessly(seed: u32) -> Chronicle {
   var chronicle = Chronicle(seed), rng = random.new(seed)
   while not chronicle.is_finished() { chronicle.serve(careless_plan(edit rng, chronicle.family)) }
   chronicle
+}
+
+// A plan that keeps the kitchen full, often with the eldest, and that favors the children.
+fn busy_plan(edit rng: random.Rng, family: Family, year: Int) -> Plan {
+  here = family.here()
+  ids = here.map(person => person.id)
+  children = here.filter(person => 5 <= year - person.born < 18).map(person => person.id)
+  var plan = Plan { seating: ids, teller: rng.choice(children + children + ids) }
+  rng.shuffle(edit plan.seating)
+  for id in children {
+    if rng.below(2) == 0 { plan.assign(id, pick(edit rng, Job.all)) }
+  }
+
+  for chore in [Job.basting, :custard, :dishes] { plan.assign(pick(edit rng, ids), chore) }
+  if rng.below(3) == 0 and here.min_by(person => person.born) is some(eldest) {
+    plan.assign(eldest.id, :basting)
+  }
+
+  plan
+}
+
+pub fn played_busily(seed: u32) -> Chronicle {
+  var chronicle = Chronicle(seed), rng = random.new(seed)
+  while not chronicle.is_finished() {
+    chronicle.serve(busy_plan(edit rng, chronicle.family, chronicle.year()))
+  }
+
+  chronicle
+}
+
+// This is worked out afresh from the job and the age, so as not to share a slip with `Guest.place`.
+pub fn is_in_room(guest: Guest, course: Course) -> Bool {
+  match course {
+    :soup => guest.job != :basting
+    :roast => guest.job != :custard
+    :pudding => guest.job != :dishes and guest.age >= 3
+    :story => guest.age >= 5
+  }
 }

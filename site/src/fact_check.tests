@@ -1,0 +1,311 @@
+// Checks every word of every caption in whole games. From the dinners' own records, it lists each
+// passage that would be true of a person's evening and that they were there for, and a caption has
+// to be made of nothing else. It uses nothing from moments.stet, so as not to share a slip with it.
+import ./captions
+import ./chronicle { Chronicle, Evening }
+import ./family { Id, Person }
+import ./guests { Guest }
+import ./memory { Memory }
+import ./roles { Role }
+import ./sample { is_in_room, played_busily, played_carelessly }
+import ./turns { Cue }
+import ./wording { pursuit, response }
+
+type Topic =
+  | birth
+  | wedding
+  | death
+  | move
+  | chore
+  | bedtime
+  | attention
+  | aside
+  | crowning
+  | as_holder
+  | as_adult
+  | handed_a_job
+  | first_try
+  | not_put_off
+  | warming
+  | flushed
+  | job_to_heart
+  | for_a_change
+  | fell_flat
+
+const leads: List<Topic> = Topic.all[Int(Topic.crowning)..]
+
+data Passage { topic: Topic, text: Text }
+
+// A turn that someone saw. `givers` has a name for each token.
+data Sight {
+  year: Int,
+  who: Guest,
+  role: Role,
+  cue: Cue,
+  told: Text,
+  givers: List<Text>,
+  rival: Text?,
+  is_triumph: Bool,
+}
+
+fn Sight.is_chosen(self) -> Bool { @who.intent == @role }
+
+fn Sight.is_shy(self) -> Bool {
+  @who.person.is_shy and @who.person.role is none and @who.age < 18
+}
+
+const script: [u8] = embed "bits.txt"
+const script_lines: List<Text> = script.utf8_lossy().lines().map(line => Text(line))
+
+fn telling(who: Guest, role: Role, cue: Cue) -> Text {
+  occasion = if cue != :own_idea { cue.name } else if who.age < 12 { "young" } else { "older" }
+  heading = "{role.name} | {occasion} | "
+  choices = script_lines.filter(line => line.starts_with(heading))
+  choices[(who.age + who.person.id) % choices.size].split_text(" | ").list()[2]
+}
+
+// Each of an evening's turns, with nothing yet said about who saw it.
+fn sights_of(evening: Evening) -> List<Sight> {
+  dinner = evening.dinner
+  List.filled_by(dinner.turns.size, at => {
+    turn = dinner.turns[at]
+    gifts = dinner.gifts.filter(gift => gift.turn == at)
+    Sight {
+      year: dinner.year,
+      who: dinner.guests[turn.seat],
+      role: turn.role,
+      cue: turn.cue,
+      told: telling(dinner.guests[turn.seat], turn.role, turn.cue),
+      givers: gifts.map(gift => copy dinner.guests[gift.from].person.name),
+      rival: turn.upstaged_by.map(seat => copy dinner.guests[seat].person.name),
+      is_triumph: evening.triumphs.has(at),
+    }
+  })
+}
+
+fn is_seen_by(sight: Sight, guest: Guest) -> Bool {
+  is_in_room(guest, if sight.cue == :story { :story } else { sight.role.course })
+}
+
+fn how_it_went(sight: Sight) -> Text {
+  if sight.rival is some(rival) { return "But that was {rival}'s territory." }
+  verb = response(sight.role)
+  names = Map.of(sight.givers, name => (copy name, true)).keys()
+  match names {
+    [] => "Nobody looked up."
+    [a] => "Only {a} {verb}."
+    [a, b] => "{a} and {b} {verb}."
+    [a, b, c] => "{a}, {b} and {c} {verb}."
+    [a, b, c, d] => "{a}, {b}, {c} and {d} {verb}."
+    else => "{names[..3].join(", ")} and {names.size - 3} others {verb}."
+  }
+}
+
+// The ways to tell one of a person's own turns. `past` has their turns from earlier years.
+fn tellings(now: Sight, past: [Sight]) -> List<Passage> {
+  (name, age, noun) = (now.who.person.name, now.who.age, now.role.name)
+  rest = "{now.told}. {how_it_went(now)}"
+  alike = past.filter(it => it.role == now.role)
+  var found = List<Passage>()
+
+  if now.is_triumph {
+    ending = match alike.first() {
+      none => "In a single evening, the family had found its {noun}."
+      some(first) => {
+        child = "{if first.is_shy() { "a shy child" } else { "a child" }} of {first.who.age}"
+        "It began in {first.year}, when {child} {first.told}. Now {name} was the family's {noun}."
+      }
+    }
+
+    return [Passage { topic: :crowning, text: "{name} {rest} {ending}" }]
+  }
+
+  if now.who.person.role == now.role {
+    return [Passage { topic: :as_holder, text: "{name}, the family's {noun}, {rest}" }]
+  }
+
+  if age >= 18 { return [Passage { topic: :as_adult, text: "{name} {rest}" }] }
+  for (topic, opening) in openings(now, past) {
+    found.push(Passage {
+      topic,
+      text: "{opening} {if now.is_shy() { "shy " } else { "" }}{name} {rest}",
+    })
+  }
+
+  if now.is_chosen()
+      and not alike.is_empty()
+      and alike.all(it => it.cue == :job and not it.is_chosen()) {
+    they = if now.who.person.gender == :female { "She" } else { "He" }
+    text = "It had started as a job, but now {name}'s heart was in it. {they} {rest}"
+    found.push(Passage { topic: :job_to_heart, text })
+  }
+
+  found
+}
+
+// An opening that looks back is about the last dinner at which the child played a role of their own
+// choosing. As in a child's own feelings, two tokens are a success.
+fn openings(now: Sight, past: [Sight]) -> List<(Topic, Text)> {
+  if not now.is_chosen() {
+    return if now.cue == :job { [(:handed_a_job, "Handed a job,")] } else { [] }
+  }
+
+  last = past.last_where(it => it.is_chosen()) else return [(:first_try, "At {now.who.age},")]
+  won = past.filter(it => it.year == last.year and it.role == last.role).sum(it => it.givers.size)
+  match won {
+    0..=1 if last.role != now.role => [(:fell_flat, "{pursuit(last.role)} had fallen flat, so")]
+    _ if last.role != now.role => [(:for_a_change, "For a change,")]
+    0..=1 => [(:not_put_off, "Not put off yet,"), (:not_put_off, "Giving it another go,")]
+    2..=4 => [(:warming, "Warming to it,"), (:warming, "A little bolder now,")]
+    else => [(:flushed, "Flushed with success,"), (:flushed, "Sure of an audience,")]
+  }
+}
+
+// The passages about turns: the guest's own, and those that they gave a token to.
+fn turn_passages(guest: Guest, seen: [Sight], past: [Sight]) -> List<Passage> {
+  name = guest.person.name
+  var found = List<Passage>()
+  for sight in seen {
+    if sight.givers.has(name) {
+      text = "{name} {response(sight.role)} when {sight.who.person.name} {sight.told}."
+      found.push(Passage { topic: :attention, text })
+    }
+
+    if sight.who.person.id != guest.person.id { continue }
+    found.append(tellings(sight, past))
+    outcome = match sight.rival {
+      some(rival) => ", but was upstaged by {rival}"
+      none => if sight.givers.is_empty() { ", unnoticed" } else { "" }
+    }
+
+    found.push(Passage { topic: :aside, text: "{name} also {sight.told}{outcome}." })
+  }
+
+  found
+}
+
+fn guest_at(evening: Evening, id: Id) -> Guest? {
+  evening.dinner.guests.first_where(guest => guest.person.id == id)
+}
+
+// What a guest's caption has to mention. Comings and goings are told from who's at this dinner and
+// who was at the last, and not from the news.
+fn occasions(game: Chronicle, at: Size, guest: Guest) -> List<Passage> {
+  name = guest.person.name
+  var found = List<Passage>()
+  chore = match guest.job {
+    some(:basting) => "soup course in the kitchen, basting the bird"
+    some(:custard) => "roast course in the kitchen, stirring the custard"
+    some(:dishes) => "pudding course in the kitchen, washing up"
+    else => ""
+  }
+
+  if chore != "" {
+    found.push(Passage { topic: :chore, text: "{name} spent the {chore}." })
+  }
+
+  if at == 0 { return found }
+
+  (before, tonight) = (game.evenings[at - 1], game.evenings[at])
+  if guest_at(before, guest.person.id) is none {
+    found.push(
+      if guest.person.parents.is_empty() {
+        Passage { topic: :wedding, text: "{name} sat down with the family for the first time." }
+      } else {
+        Passage { topic: :birth, text: "Baby {name} was passed round the table like the bread." }
+      }
+    )
+  }
+
+  eldest = tonight.dinner.guests.filter(it => is_in_room(it, :soup)).min_by(it => it.person.born)
+  if eldest?.person.id != guest.person.id { return found }
+  for other in before.dinner.guests {
+    if guest_at(tonight, other.person.id) is not none { continue }
+    found.push(toast(name, game.family.people[other.person.id]))
+  }
+
+  found
+}
+
+fn toast(name: Str, absent: Person) -> Passage {
+  match absent.parting else panic("only someone who has gone misses a dinner") {
+    :died => Passage {
+      topic: :death,
+      text: "{name} raised a glass to the memory of {absent.name}.",
+    }
+    :moved_away => Passage {
+      topic: :move,
+      text: "{name} raised a glass to {absent.name}, far away.",
+    }
+  }
+}
+
+// Splits a caption into true passages, using each at most once, and returns what's left over too.
+fn read_caption(text: Str, take truths: List<Passage>) -> (List<Passage>, Text) {
+  var used = List<Passage>(), rest = text
+  while truths.find_where(it => rest.starts_with(it.text)) is some(at) {
+    passage = truths.remove(at)
+    rest = rest[passage.text.size..].trim()
+    used.push(passage)
+  }
+
+  (used, rest)
+}
+
+// Checks each person's caption for each year, and returns the topics that came up.
+fn check_album(game: Chronicle) -> Set<Topic> {
+  var topics = Set<Topic>()
+  sights = game.evenings.map(sights_of)
+  for person in game.family.people {
+    memory = Memory(game, person.id)
+    var past = List<Sight>()
+    for at, evening in game.evenings {
+      caption = captions.caption(memory, evening.dinner.year)
+      guest = guest_at(evening, person.id) else {
+        expect caption is none
+        continue
+      }
+
+      seen = sights[at].filter(sight => is_seen_by(sight, guest))
+      own = seen.filter(sight => sight.who.person.id == person.id)
+      needed = occasions(game, at, guest)
+      var truths = needed + turn_passages(guest, seen, past)
+      if guest.age < 3 {
+        text = "{person.name} gurgled through the soup, and was asleep long before the end."
+        truths.push(Passage { topic: :bedtime, text })
+      }
+
+      (used, untrue) = read_caption(caption?.text else "", truths)
+      expect untrue == ""
+      expect caption is none or caption?.subject == person.id
+
+      // An empty caption has no lies either, so these say what can't be left out.
+      expect needed.filter(it => not used.has(it)) == []
+      expect used.count(it => leads.has(it.topic)) == min(1, own.size)
+      expect used.any(it => it.topic == :crowning) == own.any(it => it.is_triumph)
+      expect (caption?.note == :triumph) == own.any(it => it.is_triumph)
+      expect used.any(it => it.topic == :aside) == (Set.of(own.map(it => it.role)).size > 1)
+      expect used.any(it => it.topic == :attention) == seen.any(it => it.givers.has(person.name))
+      expect guest.age >= 3 or used.size == 1
+
+      for passage in used { topics.add(passage.topic) }
+      past.append(own)
+    }
+  }
+
+  topics
+}
+
+test "every word of a caption is true, and was witnessed by its subject" {
+  var topics = Set<Topic>()
+  for seed in 0..12 {
+    for game in [played_busily(u32(seed)), played_carelessly(u32(seed))] {
+      for topic in check_album(game) { topics.add(topic) }
+    }
+  }
+
+  // These games reach every kind of passage.
+  expect Topic.all.filter(topic => not topics.has(topic)) == []
+}
+
+test "the captions of any family are true" (seed: u32) { _ = check_album(played_busily(seed)) }
