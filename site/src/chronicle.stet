@@ -4,8 +4,8 @@ import random
 import ./dinner { Dinner }
 import ./family { Family, Person }
 import ./founding { first_year }
-import ./guests
-import ./plan { Plan }
+import ./guests { Guest }
+import ./plan { Plan, suits }
 import ./years { News, exposures, last_year }
 
 // A dinner, the news that came before it, and the positions of the turns that won someone a role.
@@ -18,8 +18,13 @@ pub type Chronicle {
   pub readonly evenings: List<Evening> = [],
   pub readonly news: List<News> = [],
 }
+  // There's one dinner a year, from 1964 to 1999 at the latest.
+  claim @evenings.size <= 36
+  claim every at, evening in @evenings { evening.dinner.year == 1964 + at }
 
 pub fn Chronicle.new(seed: u32, plans: [Plan] = []) -> Chronicle {
+  claim result.evenings.size == min(plans.size, 36)
+
   var rng = random.new(seed)
   var chronicle = Chronicle { seed, family: founding.found(edit rng) }
   for plan in plans { chronicle.serve(plan) }
@@ -41,6 +46,14 @@ pub fn Chronicle.last_age(self, person: Person) -> Int {
 pub fn Chronicle.serve(edit self, plan: Plan) {
   // What's in the album is never rewritten.
   claim @evenings.size >= old @evenings.size and @evenings[..old @evenings.size] == old @evenings
+  claim @evenings.size == min(old @evenings.size + 1, 36)
+
+  // The new dinner is seated from the family as it was, with only such duties as the plan asked
+  // for.
+  claim if @evenings.get(old @evenings.size) is some(evening) {
+    guests.is_seated_from(evening.dinner.guests, old @family, 1964 + old @evenings.size)
+      and every guest in evening.dinner.guests { has_fair_duties(guest, plan) }
+  }
 
   if @is_finished() { return }
   year = @year()
@@ -52,6 +65,12 @@ pub fn Chronicle.serve(edit self, plan: Plan) {
     var rng = random.stream(@seed, year)
     @news = years.pass(edit @family, year + 1, edit rng)
   }
+}
+
+spec fn has_fair_duties(guest: Guest, plan: Plan) -> Bool {
+  (if guest.job is some(job) {
+    plan.jobs.get(guest.person.id) == job and suits(job, guest.age)
+  }) and if guest.is_teller { plan.teller == guest.person.id and guest.age >= 5 }
 }
 
 // Serves the same plan year after year, until a child wins a role or there's news. Returns the

@@ -15,6 +15,11 @@ pub type Dinner {
   pub readonly turns: List<Turn>,
   pub readonly gifts: List<Gift>,
 }
+  // Nobody has two seats, which would double their tokens, and everyone's age is their real one.
+  claim every a in 0..@guests.size {
+    every b in 0..a { @guests[a].person.id != @guests[b].person.id }
+  }
+  claim every guest in @guests { guest.age == @year - guest.person.born }
   // No adult ever gives more than three tokens, and nobody else gives any.
   claim every seat in 0..@guests.size {
     @gifts.count(gift => gift.from == seat) <= if @guests[seat].age >= 18 { 3 } else { 0 }
@@ -30,6 +35,13 @@ pub type Dinner {
   }
 
 pub fn Dinner.new(year: Int, take guests: List<Guest>) -> Dinner {
+  proved require every a in 0..guests.size {
+    every b in 0..a { guests[a].person.id != guests[b].person.id }
+  }
+
+  proved require every guest in guests { guest.age == year - guest.person.born }
+  claim result.year == year and identical(result.guests, guests)
+
   evening = turns.turns_of(guests)
   gifts = attention.share(guests, evening)
   Dinner { year, guests, turns: evening, gifts }

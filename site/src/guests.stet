@@ -31,6 +31,7 @@ pub fn Guest.place(self, course: Course) -> Place {
   spec is_working = @job is some(job) and job.role is none and job.course == course
   spec is_asleep = (course == :story and @age < 5) or (course == :pudding and @age < 3)
   claim (result == :table) == not (is_working or is_asleep)
+  claim (result == :kitchen) == is_working
 
   if @job is some(job) and job.is_chore() and job.course == course { return :kitchen }
   match course {
@@ -58,6 +59,12 @@ pub fn seat(family: Family, plan: Plan, year: Int) -> List<Guest> {
       or guest.intent == choice.choose(guest.person.leanings, guest.person.attempts, family.roles)
   }
 
+  claim is_seated_from(result, family, year)
+  claim every guest in result {
+    guest.job == plan.jobs.get(guest.person.id)
+      and guest.is_teller == (plan.teller == guest.person.id)
+  }
+
   var guests = List<Guest>()
   for person in family.people {
     if person.is_here() { guests.push(arrive(person, family.roles, plan, year)) }
@@ -65,6 +72,25 @@ pub fn seat(family: Family, plan: Plan, year: Int) -> List<Guest> {
 
   guests.sort_by(guest => plan.seating.find(guest.person.id) else plan.seating.size)
   guests
+}
+
+// These guests are the people who are still with the family, each just as the family knows them.
+pub spec fn is_seated_from(guests: [Guest], family: Family, year: Int) -> Bool {
+  (every guest in guests { is_true_to(guest, family, year) }) and every person in family.people {
+    person.parting is not none or any guest in guests { guest.person.id == person.id }
+  }
+}
+
+pub spec fn is_true_to(guest: Guest, family: Family, year: Int) -> Bool {
+  person = family.people.get(guest.person.id) else return false
+  identical(guest.person, person)
+    and person.parting is none
+    and guest.age == year - person.born
+    and if 3 <= guest.age < 18 {
+      guest.intent == choice.choose(person.leanings, person.attempts, family.roles)
+    } else {
+      guest.intent == person.role
+    }
 }
 
 // A child chooses afresh each year, while an adult is set in their ways.

@@ -39,6 +39,14 @@ pub fn Plan.excuse(edit self, id: Id) { @jobs.retain((other, _) => other != id) 
 // Makes any plan fit the family as it is this year, changing as little as it can. That carries last
 // year's plan forward, and also repairs one that was damaged in storage.
 pub fn Plan.fitted(self, family: Family, year: Int) -> Plan {
+  claim every id, job in result.jobs {
+    id < family.people.size and @jobs.get(id) == job and suits(job, year - family.people[id].born)
+  }
+
+  claim if result.teller is some(id) {
+    id < family.people.size and @teller == id and year - family.people[id].born >= 5
+  }
+
   var fitted = Plan {}
   for id in @seating {
     is_here = family.people.get(id)?.is_here() else false
@@ -57,6 +65,11 @@ pub fn Plan.fitted(self, family: Family, year: Int) -> Plan {
   }
 
   fitted
+}
+
+// A chore can be done from the age of 8, and any other job from 5 to 17.
+pub spec fn suits(job: Job, age: Int) -> Bool {
+  if job.role is none { age >= 8 } else { 5 <= age <= 17 }
 }
 
 // A newcomer sits beside a partner or a parent.
