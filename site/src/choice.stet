@@ -18,6 +18,10 @@ pub fn encouragement(attempts: [Attempt], role: Role) -> Int {
   claim if is_ignored(attempts, role) { result < -strongest_leaning }
   claim if is_applauded(attempts, role) { result > strongest_leaning }
 
+  // Each of the last three tries counts for twice its tokens, less 3.
+  spec past = tries_of(attempts, role)
+  claim result == feeling(past, 1) + feeling(past, 2) + feeling(past, 3)
+
   // These are the feelings left by the last three tries. Older ones are forgotten.
   var oldest = 0, middle = 0, latest = 0
   for at, attempt in attempts {
@@ -33,6 +37,12 @@ pub fn encouragement(attempts: [Attempt], role: Role) -> Int {
       oldest >= 0 and middle >= 0 and latest >= (if tries < 1 { 0 } else { 5 })
     }
 
+    spec so_far = tries_of(attempts[..at], role)
+
+    invariant latest == feeling(so_far, 1)
+      and middle == feeling(so_far, 2)
+      and oldest == feeling(so_far, 3)
+
     if attempt.role == role {
       (oldest, middle, latest) = (middle, latest, 2 * attempt.tokens - 3)
     }
@@ -42,6 +52,8 @@ pub fn encouragement(attempts: [Attempt], role: Role) -> Int {
 }
 
 pub fn appeal(leanings: Leanings, attempts: [Attempt], role: Role) -> Int {
+  claim result == (leanings.get(role) else 0) + encouragement(attempts, role)
+
   leaning(leanings, role) + encouragement(attempts, role)
 }
 
@@ -70,6 +82,15 @@ pub fn choose(leanings: Leanings, attempts: [Attempt], roles: [Role]) -> Role {
   }
 
   best
+}
+
+spec fn tries_of(attempts: [Attempt], role: Role) -> [Attempt] {
+  attempts.filter(attempt => attempt.role == role)
+}
+
+// The feeling left by the try that was this many tries ago, if there was one.
+spec fn feeling(tries: [Attempt], ago: Int) -> Int {
+  if 1 <= ago <= tries.size { 2 * tries[tries.size - ago].tokens - 3 } else { 0 }
 }
 
 spec fn is_untried(attempts: [Attempt], role: Role) -> Bool {

@@ -1,8 +1,9 @@
 // A family's whole history. It follows from a seed and the player's plans, which are all that's
 // saved.
 import random
-import ./dinner { Dinner }
-import ./family { Family, Person }
+import ./choice { Attempt }
+import ./dinner { Dinner, tries_at }
+import ./family { Family, Id, Person, is_same_person }
 import ./founding { first_year }
 import ./guests { Guest }
 import ./plan { Plan, suits }
@@ -21,6 +22,28 @@ pub type Chronicle {
   // There's one dinner a year, from 1964 to 1999 at the latest.
   claim @evenings.size <= 36
   claim every at, evening in @evenings { evening.dinner.year == 1964 + at }
+  // What a person remembers is exactly their turns as a child, and the tokens that those were
+  // given.
+  claim every id in 0..@family.people.size {
+    @family.people[id].attempts == tries_over(@evenings, id)
+  }
+  // Each guest at each dinner is one of the family, and came with the past that they had by then.
+  claim every at, evening in @evenings {
+    every guest in evening.dinner.guests {
+      id = guest.person.id
+      id < @family.people.size
+        and is_same_person(guest.person, @family.people[id])
+        and guest.person.attempts == tries_over(@evenings[..at], id)
+    }
+  }
+
+pub spec fn tries_over(evenings: [Evening], id: Id) -> [Attempt] {
+  claim if evenings.all(evening => evening.dinner.guests.all(guest => guest.person.id != id)) {
+    result.is_empty()
+  }
+
+  evenings.flat_map(evening => tries_at(evening.dinner, id))
+}
 
 pub fn Chronicle.new(seed: u32, plans: [Plan] = []) -> Chronicle {
   claim result.evenings.size == min(plans.size, 36)
@@ -60,6 +83,13 @@ pub fn Chronicle.serve(edit self, plan: Plan) {
   dinner = Dinner(year, guests.seat(@family, plan.fitted(@family, year), year))
   triumphs = dinner.leave_mark(edit @family)
   @evenings.push(Evening { dinner, news: replace(edit @news, []), triumphs })
+  prove every id in 0..@family.people.size {
+    @family.people[id].attempts == tries_over(@evenings, id)
+  }
+
+  prove every evening in @evenings {
+    every guest in evening.dinner.guests { guest.person.id < @family.people.size }
+  }
 
   if not @is_finished() {
     var rng = random.stream(@seed, year)

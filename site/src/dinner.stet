@@ -1,7 +1,7 @@
 // One dinner from soup to story, and the mark that it leaves on the children.
 import ./attention { Gift }
 import ./choice { Attempt }
-import ./family { Family, Id }
+import ./family { Family, Id, Person, is_same_person }
 import ./guests { Guest, Seat }
 import ./turns { Turn }
 
@@ -58,8 +58,18 @@ pub fn Dinner.tokens_won(self, seat: Seat) -> Int {
 // Adds the evening to each child's past, and gives roles to those who've grown into them. Returns
 // the positions of the turns that won a role.
 pub fn Dinner.leave_mark(self, edit family: Family) -> List<Size> {
+  claim family.roles == old family.roles and family.people.size == old family.people.size
+  claim every id in 0..family.people.size {
+    is_marked((old family).people[id], family.people[id], tries_at(self, id))
+  }
+
   var triumphs = List<Size>()
   for at, turn in @turns {
+    invariant family.roles == old family.roles and family.people.size == old family.people.size
+    invariant every id in 0..family.people.size {
+      is_marked((old family).people[id], family.people[id], first_tries(self, id, at))
+    }
+
     guest = @guests[turn.seat]
     if not guest.is_child() { continue }
 
@@ -73,4 +83,35 @@ pub fn Dinner.leave_mark(self, edit family: Family) -> List<Size> {
   }
 
   triumphs
+}
+
+// Only a person's past and their role have changed, and the past only by these tries.
+spec fn is_marked(before: Person, after: Person, tries: [Attempt]) -> Bool {
+  is_same_person(before, after)
+    and after.parting == before.parting
+    and after.attempts == before.attempts + tries
+}
+
+// The turns that someone took at this dinner as a child, each with the tokens that it was given.
+pub spec fn tries_at(dinner: Dinner, id: Id) -> [Attempt] {
+  claim if dinner.guests.all(guest => guest.person.id != id) { result.is_empty() }
+
+  first_tries(dinner, id, dinner.turns.size)
+}
+
+spec fn first_tries(dinner: Dinner, id: Id, turns_taken: Int) -> [Attempt] {
+  claim if dinner.guests.all(guest => guest.person.id != id) { result.is_empty() }
+
+  if not (0 < turns_taken <= dinner.turns.size) { return [] }
+  at = turns_taken - 1
+  (turn, earlier) = (dinner.turns[at], first_tries(dinner, id, at))
+  guest = dinner.guests[turn.seat]
+  if guest.person.id != id or not (3 <= guest.age < 18) { return earlier }
+  earlier + [
+    Attempt {
+      year: dinner.year,
+      role: turn.role,
+      tokens: dinner.gifts.count(gift => gift.turn == at),
+    },
+  ]
 }

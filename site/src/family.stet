@@ -38,6 +38,16 @@ pub fn Person.tokens_for(self, role: Role) -> Int {
   @attempts.sum(attempt => if attempt.role == role { attempt.tokens } else { 0 })
 }
 
+// These are the same person at two times, with all that they were born with.
+pub spec fn is_same_person(then: Person, now: Person) -> Bool {
+  then.id == now.id
+    and then.name == now.name
+    and then.gender == now.gender
+    and then.born == now.born
+    and then.is_shy == now.is_shy
+    and identical(then.leanings, now.leanings)
+}
+
 pub type Family { pub readonly people: List<Person>, pub readonly roles: List<Role> }
   claim not @roles.is_empty()
   claim every id in 0..@people.size { @people[id].id == id }

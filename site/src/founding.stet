@@ -19,6 +19,8 @@ pub fn any_gender(edit rng: Rng) -> Gender { pick(edit rng, Gender.all) }
 
 // Someone from outside the family. Nobody shares a name, so a caption can't be misread.
 pub fn stranger(edit rng: Rng, family: Family, gender: Gender, born: Int) -> Person {
+  claim result.born == born and result.attempts.is_empty() and result.parting is none
+
   names = if gender == :female { women } else { men }
   unused = names.filter(name => not family.people.any(person => person.name == name))
 
@@ -40,6 +42,8 @@ pub fn child_of(
   gender: Gender,
   born: Int,
 ) -> Person {
+  claim result.born == born and result.attempts.is_empty() and result.parting is none
+
   (first, second) = parents
   look = looks.inherited(edit rng, gender, family.people[first].look, family.people[second].look)
   is_shy = rng.below(3) == 0
@@ -55,6 +59,8 @@ fn inborn_leanings(edit rng: Rng) -> Leanings {
 // Two grandparents, two parents, an uncle and three children. The uncle is always the joker, the
 // middle child is always shy, and nobody is the entertainer yet.
 pub fn found(edit rng: Rng) -> Family {
+  claim every person in result.people { person.attempts.is_empty() }
+
   var family = Family()
   grandmother = family.add(stranger(edit rng, family, :female, first_year - 66))
   grandfather = add_partner(edit rng, edit family, grandmother, :male, first_year - 72)

@@ -1,6 +1,6 @@
 // What happens to a family between dinners: weddings, births, moves and deaths.
 import random { Rng }
-import ./family { Family, Id, Parting, Person, age_of_adulthood }
+import ./family { Family, Id, Parting, Person, age_of_adulthood, is_same_person }
 import ./founding { first_year }
 import ./looks { Gender }
 import ./roles { Role }
@@ -17,8 +17,12 @@ pub type News = wedding(newcomer: Id, role: Role) | birth(Id) | parting(Id, Part
 
 // Brings the family up to the dinner of `year`.
 pub fn pass(edit family: Family, year: Int, edit rng: Rng) -> List<News> {
+  claim is_undisturbed(old family, family)
+
   var news = List<News>()
   for id in 0..family.people.size {
+    invariant is_undisturbed(old family, family)
+
     person = copy family.people[id]
     if not person.is_here() { continue }
 
@@ -42,6 +46,19 @@ pub fn pass(edit family: Family, year: Int, edit rng: Rng) -> List<News> {
   }
 
   news
+}
+
+// Nobody's leanings, past or role has changed, and a newcomer has no past.
+pub spec fn is_undisturbed(before: Family, after: Family) -> Bool {
+  before.people.size <= after.people.size and every id in 0..after.people.size {
+    now = after.people[id]
+    if id < before.people.size {
+      then = before.people[id]
+      is_same_person(then, now) and now.attempts == then.attempts and now.role == then.role
+    } else {
+      now.attempts.is_empty() and now.role is none
+    }
+  }
 }
 
 // The chances are in percent. A couple's are counted once, for the one who was born into the
