@@ -22,6 +22,14 @@ pub type Chronicle {
   // There's one dinner a year, from 1964 to 1999 at the latest.
   claim @evenings.size <= 36
   claim every at, evening in @evenings { evening.dinner.year == 1964 + at }
+  // The table seats at most 14.
+  claim years.headcount(@family) <= 14
+  claim every evening in @evenings { evening.dinner.guests.size <= 14 }
+  // Each birth and parting in the news really happened, as it's told.
+  claim every item in @news { years.is_true(item, @family, 1964 + @evenings.size) }
+  claim every evening in @evenings {
+    every item in evening.news { years.is_true(item, @family, evening.dinner.year) }
+  }
   // What a person remembers is exactly their turns as a child, and the tokens that those were
   // given.
   claim every id in 0..@family.people.size {

@@ -30,7 +30,11 @@ pub data Person {
 
 pub fn Person.is_here(self) -> Bool { @parting is none }
 
-pub fn Person.holds(self, role: Role) -> Bool { @is_here() and @role == role }
+pub fn Person.holds(self, role: Role) -> Bool {
+  claim result == (@parting is none and @role == role)
+
+  @is_here() and @role == role
+}
 
 pub fn Person.age_in(self, year: Int) -> Int { year - @born }
 
@@ -51,6 +55,13 @@ pub spec fn is_same_person(then: Person, now: Person) -> Bool {
 pub type Family { pub readonly people: List<Person>, pub readonly roles: List<Role> }
   claim not @roles.is_empty()
   claim every id in 0..@people.size { @people[id].id == id }
+  // No role is listed twice, and nobody has one that isn't listed.
+  claim every a in 0..@roles.size {
+    every b in 0..a { @roles[a] != @roles[b] }
+  }
+  claim every person in @people {
+    if person.role is some(role) { @roles.has(role) }
+  }
   // The table has room for only one of each role.
   claim every a in 0..@people.size {
     every b in 0..@people.size {
@@ -121,8 +132,9 @@ pub fn Family.record(edit self, id: Id, attempt: Attempt) {
 // Brings a partner to the table, and with them a role that the family didn't know.
 pub fn Family.marry(edit self, id: Id, take newcomer: Person, role: Role) -> Id {
   require id < @people.size
+  proved require not @roles.has(role)
   claim @roles == old @roles + [role]
-  claim if not (old @people).any(person => person.holds(role)) { @has_room_for(role) }
+  claim @has_room_for(role)
 
   @roles.push(role)
   @add_partner(id, Person { ..newcomer, soft_spot: role })

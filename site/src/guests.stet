@@ -60,6 +60,7 @@ pub fn seat(family: Family, plan: Plan, year: Int) -> List<Guest> {
   }
 
   claim is_seated_from(result, family, year)
+  claim result.size == family.people.count(person => person.parting is none)
   claim every guest in result {
     guest.job == plan.jobs.get(guest.person.id)
       and guest.is_teller == (plan.teller == guest.person.id)

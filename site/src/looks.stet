@@ -44,6 +44,8 @@ pub data Look {
 }
 
 pub fn pick<T: Copy>(edit rng: Rng, choices: [T]) -> T {
+  claim any choice in choices { identical(choice, result) }
+
   rng.choice(choices) else panic("there's nothing to pick from")
 }
 
