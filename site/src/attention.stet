@@ -82,6 +82,6 @@ pub fn share(guests: [Guest], turns: [Turn]) -> List<Gift> {
   gifts
 }
 
-spec fn has_reason_to_give(guests: [Guest], seat: Seat, turns: [Turn]) -> Bool {
+pub spec fn has_reason_to_give(guests: [Guest], seat: Seat, turns: [Turn]) -> Bool {
   guests[seat].age >= 18 and turns.any(turn => notices(guests, seat, turn))
 }

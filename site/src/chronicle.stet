@@ -1,7 +1,7 @@
 // A family's whole history. It follows from a seed and the player's plans, which are all that's
 // saved.
 import random
-import ./choice { Attempt }
+import ./choice { Attempt, choose }
 import ./dinner { Dinner, tries_at }
 import ./family { Family, Id, Person, is_same_person }
 import ./founding { first_year }
@@ -44,6 +44,20 @@ pub type Chronicle {
         and guest.person.attempts == tries_over(@evenings[..at], id)
     }
   }
+  // Each child chose from those two things, among the first seven roles and one for each wedding.
+  claim @family.roles.size == roles_known(@evenings) + years.roles_opened(@news).size
+  claim every at, evening in @evenings {
+    known = roles_known(@evenings[..=at])
+    7 <= known <= @family.roles.size and every guest in evening.dinner.guests {
+      if 3 <= guest.age < 18 {
+        guest.intent == choose(guest.person.leanings, guest.person.attempts, @family.roles[..known])
+      }
+    }
+  }
+
+spec fn roles_known(evenings: [Evening]) -> Int {
+  7 + evenings.sum(evening => years.roles_opened(evening.news).size)
+}
 
 pub spec fn tries_over(evenings: [Evening], id: Id) -> [Attempt] {
   claim if evenings.all(evening => evening.dinner.guests.all(guest => guest.person.id != id)) {

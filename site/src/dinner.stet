@@ -1,7 +1,7 @@
 // One dinner from soup to story, and the mark that it leaves on the children.
 import ./attention { Gift }
 import ./choice { Attempt }
-import ./family { Family, Id, Person, is_same_person }
+import ./family { Family, Id, Person, is_same_person, total_won }
 import ./guests { Guest, Seat }
 import ./turns { Turn }
 
@@ -26,6 +26,7 @@ pub type Dinner {
   }
   claim every gift in @gifts { gift.from < @guests.size and gift.turn < @turns.size }
   claim every turn in @turns { turns.is_fair(@guests, turn) }
+  claim every seat in 0..@guests.size { turns.gets_a_try(@guests, seat, @turns) }
   // A token comes from someone else who's in the room, and never goes to an upstaged turn.
   claim every gift in @gifts {
     turn = @turns[gift.turn]
@@ -41,6 +42,11 @@ pub fn Dinner.new(year: Int, take guests: List<Guest>) -> Dinner {
 
   proved require every guest in guests { guest.age == year - guest.person.born }
   claim result.year == year and identical(result.guests, guests)
+  claim every seat in 0..guests.size {
+    if attention.has_reason_to_give(guests, seat, result.turns) {
+      result.gifts.count(gift => gift.from == seat) == 3
+    }
+  }
 
   evening = turns.turns_of(guests)
   gifts = attention.share(guests, evening)
@@ -63,26 +69,72 @@ pub fn Dinner.leave_mark(self, edit family: Family) -> List<Size> {
     is_marked((old family).people[id], family.people[id], tries_at(self, id))
   }
 
+  claim every at in result { is_deserved(self, at, family) }
+  claim roles_follow(self, result, old family, family)
+
   var triumphs = List<Size>()
-  for at, turn in @turns {
+  for at in 0..@turns.size {
     invariant family.roles == old family.roles and family.people.size == old family.people.size
     invariant every id in 0..family.people.size {
       is_marked((old family).people[id], family.people[id], first_tries(self, id, at))
     }
 
-    guest = @guests[turn.seat]
-    if not guest.is_child() { continue }
+    invariant every won in triumphs { is_deserved(self, won, family) }
+    invariant roles_follow(self, triumphs, old family, family)
 
-    (id, tokens) = (guest.person.id, @gifts_to(at).size)
-    family.record(id, Attempt { year: @year, role: turn.role, tokens })
-
-    // A role that's only ever played to order isn't the child's own.
-    is_own_success = guest.intent == turn.role and tokens > 0
-    is_earned = is_own_success and family.people[id].tokens_for(turn.role) >= tokens_for_a_role
-    if is_earned and family.grant(id, turn.role) { triumphs.push(at) }
+    if @mark_turn(at, edit family) { triumphs.push(at) }
   }
 
   triumphs
+}
+
+// Returns true if the turn wins its role.
+fn Dinner.mark_turn(self, at: Size, edit family: Family) -> Bool {
+  require at < @turns.size
+  claim family.roles == old family.roles and family.people.size == old family.people.size
+  claim every id in 0..family.people.size {
+    is_marked((old family).people[id], family.people[id], try_in(self, at, id))
+  }
+
+  claim if result { is_deserved(self, at, family) }
+  claim every id in 0..family.people.size {
+    family.people[id].role == (old family).people[id].role
+      or (result and id == @guests[@turns[at].seat].person.id)
+  }
+
+  turn = @turns[at]
+  guest = @guests[turn.seat]
+  if not guest.is_child() { return false }
+
+  (id, tokens) = (guest.person.id, @gifts_to(at).size)
+  family.record(id, Attempt { year: @year, role: turn.role, tokens })
+
+  // A role that's only ever played to order isn't the child's own.
+  is_own_success = guest.intent == turn.role and tokens > 0
+  is_earned = is_own_success and family.people[id].tokens_for(turn.role) >= tokens_for_a_role
+  is_earned and family.grant(id, turn.role)
+}
+
+// The turn was a child's own choice, and won a token tonight and 18 in all. The child now has that
+// role.
+spec fn is_deserved(dinner: Dinner, at: Size, family: Family) -> Bool {
+  turn = dinner.turns.get(at) else return false
+  guest = dinner.guests[turn.seat]
+  child = family.people.get(guest.person.id) else return false
+  3 <= guest.age < 18
+    and guest.intent == turn.role
+    and child.role == turn.role
+    and dinner.gifts.count(gift => gift.turn == at) > 0
+    and total_won(child, turn.role) >= 18
+}
+
+// Nobody's role changes but by a triumph of their own.
+spec fn roles_follow(dinner: Dinner, triumphs: [Size], before: Family, after: Family) -> Bool {
+  every id, person in after.people {
+    person.role == before.people.get(id)?.role or any at in triumphs {
+      at < dinner.turns.size and dinner.guests[dinner.turns[at].seat].person.id == id
+    }
+  }
 }
 
 // Only a person's past and their role have changed, and the past only by these tries.
@@ -102,16 +154,15 @@ pub spec fn tries_at(dinner: Dinner, id: Id) -> [Attempt] {
 spec fn first_tries(dinner: Dinner, id: Id, turns_taken: Int) -> [Attempt] {
   claim if dinner.guests.all(guest => guest.person.id != id) { result.is_empty() }
 
-  if not (0 < turns_taken <= dinner.turns.size) { return [] }
-  at = turns_taken - 1
-  (turn, earlier) = (dinner.turns[at], first_tries(dinner, id, at))
+  if turns_taken <= 0 { return [] }
+  first_tries(dinner, id, turns_taken - 1) + try_in(dinner, turns_taken - 1, id)
+}
+
+// This is empty unless the turn was this person's, as a child.
+spec fn try_in(dinner: Dinner, at: Int, id: Id) -> [Attempt] {
+  turn = dinner.turns.get(at) else return []
   guest = dinner.guests[turn.seat]
-  if guest.person.id != id or not (3 <= guest.age < 18) { return earlier }
-  earlier + [
-    Attempt {
-      year: dinner.year,
-      role: turn.role,
-      tokens: dinner.gifts.count(gift => gift.turn == at),
-    },
-  ]
+  if guest.person.id != id or not (3 <= guest.age < 18) { return [] }
+  tokens = dinner.gifts.count(gift => gift.turn == at)
+  [Attempt { year: dinner.year, role: turn.role, tokens }]
 }

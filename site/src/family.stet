@@ -39,7 +39,13 @@ pub fn Person.holds(self, role: Role) -> Bool {
 pub fn Person.age_in(self, year: Int) -> Int { year - @born }
 
 pub fn Person.tokens_for(self, role: Role) -> Int {
+  claim result == total_won(self, role)
+
   @attempts.sum(attempt => if attempt.role == role { attempt.tokens } else { 0 })
+}
+
+pub spec fn total_won(person: Person, role: Role) -> Int {
+  person.attempts.sum(attempt => if attempt.role == role { attempt.tokens } else { 0 })
 }
 
 // These are the same person at two times, with all that they were born with.

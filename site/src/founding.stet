@@ -60,7 +60,7 @@ fn inborn_leanings(edit rng: Rng) -> Leanings {
 // middle child is always shy, and nobody is the entertainer yet.
 pub fn found(edit rng: Rng) -> Family {
   claim every person in result.people { person.attempts.is_empty() }
-  claim result.people.size == 8
+  claim result.people.size == 8 and result.roles.size == 7
 
   var family = Family()
   grandmother = family.add(stranger(edit rng, family, :female, first_year - 66))

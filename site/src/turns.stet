@@ -1,4 +1,5 @@
 // The bids for attention that are made during a dinner, and which of them are upstaged.
+import ./family { total_won }
 import ./guests { Guest, Seat }
 import ./roles { Course, Role }
 
@@ -10,10 +11,21 @@ pub data Turn { seat: Seat, role: Role, course: Course, cue: Cue, upstaged_by: S
 // The evening's turns, in the order in which they're taken.
 pub fn turns_of(guests: [Guest]) -> List<Turn> {
   claim every turn in result { is_fair(guests, turn) }
+  claim every seat in 0..guests.size { gets_a_try(guests, seat, result) }
 
   var turns = List<Turn>()
   for seat, guest in guests {
-    for bid in bids(guest, seat) {
+    invariant every earlier in 0..seat { gets_a_try(guests, earlier, turns) }
+
+    planned = bids(guest, seat)
+    for at, bid in planned {
+      invariant every earlier in 0..seat { gets_a_try(guests, earlier, turns) }
+      invariant every made in planned[..at] {
+        if guest.is_at_table(made.course) {
+          any turn in turns { turn.seat == seat and turn.role == made.role }
+        }
+      }
+
       if guest.is_at_table(bid.course) {
         turns.push(Turn { ..bid, upstaged_by: rival(guests, seat, bid.role, bid.course) })
       }
@@ -27,15 +39,37 @@ pub fn turns_of(guests: [Guest]) -> List<Turn> {
 pub spec fn is_fair(guests: [Guest], turn: Turn) -> Bool {
   turn.seat < guests.size
     and guests[turn.seat].is_at_table(turn.course)
+    and is_prompted(guests[turn.seat], turn)
     // Only a job can make a child play a role that they didn't choose.
     and (turn.cue == :job
       or guests[turn.seat].intent is none
       or guests[turn.seat].intent == turn.role)
     and if turn.upstaged_by is some(other) {
-      other < guests.size and other != turn.seat and guests[other].is_at_table(turn.course)
+      other < guests.size
+        and other != turn.seat
+        and guests[other].is_at_table(turn.course)
+        and is_ahead(guests[other], guests[turn.seat], turn.role)
     } else {
-      not is_outranked(guests, turn.seat, turn.role, turn.course)
+      not is_outranked(guests, turn.seat, turn.role, turn.course) and every other in guests {
+        not (other.is_at_table(turn.course) and is_ahead(other, guests[turn.seat], turn.role))
+      }
     }
+}
+
+spec fn is_prompted(guest: Guest, turn: Turn) -> Bool {
+  match turn.cue {
+    :own_idea => guest.intent == turn.role and turn.course == turn.role.course
+    :job => guest.job?.role == turn.role and turn.course == turn.role.course
+    :story => guest.is_teller and turn.course == :story
+  }
+}
+
+// Whoever means to play a role does, whatever job they have, unless they're out of the room for it.
+pub spec fn gets_a_try(guests: [Guest], seat: Seat, turns: [Turn]) -> Bool {
+  guest = guests.get(seat) else return false
+  if guest.intent is some(role) and guest.is_at_table(role.course) {
+    any turn in turns { turn.seat == seat and turn.role == role }
+  }
 }
 
 // Someone else in the room holds this role.
@@ -44,8 +78,21 @@ pub spec fn is_outranked(guests: [Guest], seat: Seat, role: Role, course: Course
     and any other in guests { other.person.role == role and other.is_at_table(course) }
 }
 
+// The other guest holds the role, or is trying it too and has won more for it. Nobody is ahead of
+// its holder.
+spec fn is_ahead(other: Guest, guest: Guest, role: Role) -> Bool {
+  is_trying = other.intent == role or other.job?.role == role
+  guest.person.role != role
+    and (other.person.role == role
+      or (is_trying and total_won(other.person, role) > total_won(guest.person, role)))
+}
+
 // A job in the role that a child meant to try anyway makes one turn, and not two.
 fn bids(guest: Guest, seat: Seat) -> List<Turn> {
+  claim if guest.intent is some(role) {
+    any bid in result { bid.role == role and bid.course == role.course }
+  }
+
   var planned = List<Turn>()
   job_role = guest.job?.role
   if job_role is some(role) {
@@ -70,7 +117,14 @@ fn bids(guest: Guest, seat: Seat) -> List<Turn> {
 pub fn rival(guests: [Guest], seat: Seat, role: Role, course: Course) -> Seat? {
   require seat < guests.size
   claim if result is some(other) {
-    other < guests.size and other != seat and guests[other].is_at_table(course)
+    other < guests.size
+      and other != seat
+      and guests[other].is_at_table(course)
+      and is_ahead(guests[other], guests[seat], role)
+  } else {
+    every other in guests {
+      not (other.is_at_table(course) and is_ahead(other, guests[seat], role))
+    }
   }
 
   claim result is not none or not is_outranked(guests, seat, role, course)
@@ -81,6 +135,18 @@ pub fn rival(guests: [Guest], seat: Seat, role: Role, course: Course) -> Seat? {
 
   var leader: Seat? = none, most = guests[seat].person.tokens_for(role)
   for at, other in guests {
+    invariant most >= total_won(guests[seat].person, role)
+    invariant if leader is some(ahead) {
+      ahead < at
+        and ahead != seat
+        and guests[ahead].is_at_table(course)
+        and is_ahead(guests[ahead], guests[seat], role)
+    } else {
+      most == total_won(guests[seat].person, role) and every earlier in guests[..at] {
+        not (earlier.is_at_table(course) and is_ahead(earlier, guests[seat], role))
+      }
+    }
+
     is_trying = other.intent == role or other.job?.role == role
     if at != seat
         and is_trying
