@@ -14,6 +14,10 @@ data Try { year: Int, who: Someone, deed: Deed }
 
 // Returns none if the person wasn't at that year's dinner, or there's nothing to say.
 pub fn caption(memory: Memory, year: Int) -> Caption? {
+  claim if result is some(it) {
+    it.subject == memory.owner and memory.moments.any(moment => moment.year == year)
+  }
+
   tonight = memory.moments.filter(moment => moment.year == year)
   own = tonight.filter(moment => moment.who.id == memory.owner)
   earlier =
