@@ -1,8 +1,12 @@
-import ./roles { Role }
-import ./sample { adult, child }
+import ./roles { Course, Role }
+import ./sample { adult, child, is_in_room, played_busily }
+import ./turns { Cue }
 
 // Serves dinner to these guests, and returns the family as it is afterward.
 fn dine(guests: List<Guest>) -> Family {
+  require Set.of(guests.map(guest => guest.person.id)).size == guests.size
+  require guests.all(guest => guest.person.born == 1964 - guest.age)
+
   var family = Family()
   for guest in guests.sorted_by(guest => guest.person.id) {
     id = family.add(guest.person)
@@ -47,4 +51,79 @@ test "of two children who earn a role on one night, the first to do so keeps it"
   family =
     dine([child(0, "Tom", :rebel, won: 17), adult(2, "Gran"), child(1, "Ida", :rebel, won: 17)])
   expect family.people.map(person => person.role) == [Role.rebel, none, none]
+}
+
+// The rest of this file is a slow reading of "How to play" and README.md, tried on whole games.
+
+// The turns that someone takes, if they're in the room.
+fn model_turns(guest: Guest) -> List<(Course, Role, Cue)> {
+  var found = List<(Course, Role, Cue)>()
+  for role in Role.all {
+    if guest.job?.role == role {
+      found.push((role.course, role, :job))
+    } else if guest.intent == role {
+      found.push((role.course, role, :own_idea))
+    }
+  }
+
+  if guest.is_teller {
+    found.push((:story, guest.intent else guest.person.soft_spot, :story))
+  }
+
+  found.filter(it => is_in_room(guest, it.0))
+}
+
+// A turn carries three chairs each way, a shy child's only one, and a job or a story to every seat.
+fn reaches(dinner: Dinner, turn: Turn, seat: Seat) -> Bool {
+  performer = dinner.guests[turn.seat]
+  is_shy = performer.person.is_shy and performer.person.role is none and performer.age < 18
+  range = if turn.cue != :own_idea { 99 } else if is_shy { 1 } else { 3 }
+  1 <= (seat - turn.seat).abs() <= range
+    and is_in_room(dinner.guests[seat], turn.course)
+    and turn.upstaged_by is none
+}
+
+test "in whole games, everyone takes their turns, and the adults in earshot give their tokens" {
+  for evening in played_busily(u32(each(0..12))).evenings {
+    dinner = evening.dinner
+    courses = dinner.turns.map(turn => Int(turn.course))
+    expect courses == courses.sorted()
+    expect dinner.gifts.all(gift => reaches(dinner, dinner.turns[gift.turn], gift.from))
+
+    for seat, guest in dinner.guests {
+      taken = dinner.turns.filter(turn => turn.seat == seat).map(it => (it.course, it.role, it.cue))
+      expect taken == model_turns(guest)
+
+      is_listening = guest.age >= 18 and dinner.turns.any(turn => reaches(dinner, turn, seat))
+      expect dinner.gifts.count(gift => gift.from == seat) == if is_listening { 3 } else { 0 }
+    }
+  }
+}
+
+test "in whole games, a child wins a role with the first turn that earns it, and keeps it" {
+  chronicle = played_busily(u32(each(0..12)))
+  var totals = Map<(Id, Role), Int>(), held = Map<Id, Role>()
+  for guest in chronicle.evenings[0].dinner.guests {
+    if guest.person.role is some(role) { held[guest.person.id] = role }
+  }
+
+  for evening in chronicle.evenings {
+    dinner = evening.dinner
+    expect dinner.guests.all(guest => guest.person.role == held.get(guest.person.id))
+
+    var triumphs = List<Size>()
+    for at, turn in dinner.turns {
+      guest = dinner.guests[turn.seat]
+      if guest.age >= 18 { continue }
+      (id, tokens) = (guest.person.id, dinner.gifts.count(gift => gift.turn == at))
+      totals.get_or_insert((id, turn.role), 0) += tokens
+      is_free = dinner.guests.all(other => held.get(other.person.id) != turn.role)
+      if is_free and guest.intent == turn.role and tokens > 0 and totals[(id, turn.role)] >= 18 {
+        held[id] = turn.role
+        triumphs.push(at)
+      }
+    }
+
+    expect evening.triumphs == triumphs
+  }
 }

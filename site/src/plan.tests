@@ -1,4 +1,5 @@
 import random
+import ./chronicle { Chronicle }
 import ./founding { first_year }
 import ./guests
 
@@ -51,4 +52,28 @@ test "any plan is fitted to seat everyone once, and is then seated in that order
   expect Set.of(fitted.jobs.values()).size == fitted.jobs.size
   expect fitted.fitted(founders(), first_year) == fitted
   expect guests.seat(founders(), fitted, first_year).map(guest => guest.person.id) == fitted.seating
+}
+
+test "every job and the story are open at just the right ages" {
+  (job, age) = (Job.all[each(0..15)], each(4, 5, 7, 8, 17, 18, 90))
+  var plan = Plan { teller: youngest }
+  plan.assign(youngest, job)
+  fitted = plan.fitted(founders(), first_year - 4 + age)
+
+  // The last five roles come only with a wedding.
+  is_open = match job {
+    :basting | :custard | :dishes => age >= 8
+    :postcards | :menus | :gravy | :flames | :cards => false
+    else => 5 <= age <= 17
+  }
+
+  expect fitted.jobs.has(youngest) == is_open
+  expect (fitted.teller == youngest) == (age >= 5)
+}
+
+test "dinner is served with the seats, jobs and story of the fitted plan" (plan: Plan) {
+  fitted = plan.fitted(founders(), first_year)
+  seated = Chronicle(1, [plan]).evenings[0].dinner.guests
+  expect seated.map(guest => (guest.person.id, guest.job, guest.is_teller))
+    == fitted.seating.map(id => (id, fitted.jobs.get(id), fitted.teller == id))
 }
