@@ -1,4 +1,7 @@
 import test_tabs { css, open_tab }
+import ./chronicle { Chronicle }
+import ./memory { Memory }
+import ./plan { Plan }
 import ./visits { open_game, piano_years }
 
 with test_tabs
@@ -62,4 +65,22 @@ test "a child's title page charts the tokens that the ledgers showed" {
   heights = tab.bounding_boxes(css(".childhood rect.role-entertainer")).map(box => box.height)
   units = List.filled_by(4, i => heights[i] / (totals[i].to_float() else panic("not a number")))
   expect units.all(unit => (unit - units[0]).abs() < 0.1)
+}
+
+test "the page shows each person the captions from their own memory" {
+  var plan = Plan { seating: [4, 6, 0, 1, 2, 3, 5, 7], teller: 5 }
+  plan.assign(6, :piano)
+  plan.assign(4, :dishes)
+  plan.assign(1, :basting)
+  plans = List.filled(4, plan)
+  chronicle = Chronicle(1, plans)
+
+  tab = open_game(plans)
+  tab.click("Album")
+  for person in chronicle.family.people {
+    memory = Memory(chronicle, person.id)
+    tab.type("Follow", "Follow {person.name}")
+    expect tab.texts(css("figcaption p"))
+      == [1964, 1965, 1966, 1967].filter_map(year => captions.caption(memory, year)?.text)
+  }
 }

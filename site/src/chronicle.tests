@@ -97,3 +97,15 @@ test "in whole games, each child tries what leanings and earlier tokens make mos
     }
   }
 }
+
+test "a person's last age is their age now, or at the last dinner that they came to" {
+  expect Chronicle(1).last_age(Chronicle(1).family.people[6]) == 7
+
+  chronicle = played_carelessly(u32(each(0..3)))
+  var ages = Map<Size, Int>()
+  for evening in chronicle.evenings {
+    for guest in evening.dinner.guests { ages[guest.person.id] = guest.age }
+  }
+
+  expect chronicle.family.people.all(person => chronicle.last_age(person) == ages.get(person.id))
+}
