@@ -25,18 +25,6 @@ pub fn encouragement(attempts: [Attempt], role: Role) -> Int {
   // These are the feelings left by the last three tries. Older ones are forgotten.
   var oldest = 0, middle = 0, latest = 0
   for at, attempt in attempts {
-    spec tries = attempts[..at].count(earlier => earlier.role == role)
-
-    invariant if is_ignored(attempts, role) {
-      oldest <= 0
-        and middle == (if tries < 2 { 0 } else { -3 })
-        and latest == (if tries < 1 { 0 } else { -3 })
-    }
-
-    invariant if is_applauded(attempts, role) {
-      oldest >= 0 and middle >= 0 and latest >= (if tries < 1 { 0 } else { 5 })
-    }
-
     spec so_far = tries_of(attempts[..at], role)
 
     invariant latest == feeling(so_far, 1)

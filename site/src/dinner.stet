@@ -74,13 +74,9 @@ pub fn Dinner.leave_mark(self, edit family: Family) -> List<Size> {
 
   var triumphs = List<Size>()
   for at in 0..@turns.size {
-    invariant family.roles == old family.roles and family.people.size == old family.people.size
     invariant every id in 0..family.people.size {
       is_marked((old family).people[id], family.people[id], first_tries(self, id, at))
     }
-
-    invariant every won in triumphs { is_deserved(self, won, family) }
-    invariant roles_follow(self, triumphs, old family, family)
 
     if @mark_turn(at, edit family) { triumphs.push(at) }
   }

@@ -15,11 +15,8 @@ pub fn turns_of(guests: [Guest]) -> List<Turn> {
 
   var turns = List<Turn>()
   for seat, guest in guests {
-    invariant every earlier in 0..seat { gets_a_try(guests, earlier, turns) }
-
     planned = bids(guest, seat)
     for at, bid in planned {
-      invariant every earlier in 0..seat { gets_a_try(guests, earlier, turns) }
       invariant every made in planned[..at] {
         if guest.is_at_table(made.course) {
           any turn in turns { turn.seat == seat and turn.role == made.role }

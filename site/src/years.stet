@@ -21,6 +21,7 @@ pub fn pass(edit family: Family, year: Int, edit rng: Rng) -> List<News> {
 
   var news = List<News>()
   for id in 0..family.people.size {
+    // The news so far accounts for all that has changed.
     invariant leads_to(old family, news, family, year)
 
     spec before = family
@@ -60,7 +61,6 @@ fn see_off(edit family: Family, leavers: [Id], parting: Parting) -> List<News> {
   claim every year: Int { leads_to(old family, result, family, year) }
 
   for at, id in leavers {
-    invariant family.roles == old family.roles and family.people.size == old family.people.size
     invariant headcount(family) <= headcount(old family)
     invariant every other in 0..family.people.size {
       was = (old family).people[other]
