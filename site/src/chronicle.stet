@@ -19,6 +19,10 @@ pub type Chronicle {
   pub readonly evenings: List<Evening> = [],
   pub readonly news: List<News> = [],
 }
+  // What's in the album is never rewritten.
+  claim every method {
+    @evenings.size >= old @evenings.size and @evenings[..old @evenings.size] == old @evenings
+  }
   // There's one dinner a year, from 1964 to 1999 at the latest.
   claim @evenings.size <= 36
   claim every at, evening in @evenings { evening.dinner.year == 1964 + at }
@@ -44,7 +48,8 @@ pub type Chronicle {
         and guest.person.attempts == tries_over(@evenings[..at], id)
     }
   }
-  // Each child chose from those two things, among the first seven roles and one for each wedding.
+  // Each child chose by their leanings and that past, from the first seven roles and one more for
+  // each wedding so far.
   claim @family.roles.size == roles_known(@evenings) + years.roles_opened(@news).size
   claim every at, evening in @evenings {
     known = roles_known(@evenings[..=at])
@@ -59,7 +64,8 @@ spec fn roles_known(evenings: [Evening]) -> Int {
   7 + evenings.sum(evening => years.roles_opened(evening.news).size)
 }
 
-pub spec fn tries_over(evenings: [Evening], id: Id) -> [Attempt] {
+// The turns that someone took as a child at these dinners, each with its tokens.
+spec fn tries_over(evenings: [Evening], id: Id) -> [Attempt] {
   claim if evenings.all(evening => evening.dinner.guests.all(guest => guest.person.id != id)) {
     result.is_empty()
   }
@@ -89,8 +95,6 @@ pub fn Chronicle.last_age(self, person: Person) -> Int {
 }
 
 pub fn Chronicle.serve(edit self, plan: Plan) {
-  // What's in the album is never rewritten.
-  claim @evenings.size >= old @evenings.size and @evenings[..old @evenings.size] == old @evenings
   claim @evenings.size == min(old @evenings.size + 1, 36)
 
   // The new dinner is seated from the family as it was, with only such duties as the plan asked
@@ -120,9 +124,14 @@ pub fn Chronicle.serve(edit self, plan: Plan) {
 }
 
 spec fn has_fair_duties(guest: Guest, plan: Plan) -> Bool {
-  (if guest.job is some(job) {
-    plan.jobs.get(guest.person.id) == job and suits(job, guest.age)
-  }) and if guest.is_teller { plan.teller == guest.person.id and guest.age >= 5 }
+  (id, age) = (guest.person.id, guest.age)
+  is_job_fair = if guest.job is some(job) {
+    plan.jobs.get(id) == job and suits(job, age)
+  } else {
+    true
+  }
+
+  is_job_fair and if guest.is_teller { plan.teller == id and age >= 5 }
 }
 
 // Serves the same plan year after year, until a child wins a role or there's news. Returns the

@@ -42,6 +42,8 @@ pub fn Dinner.new(year: Int, take guests: List<Guest>) -> Dinner {
 
   proved require every guest in guests { guest.age == year - guest.person.born }
   claim result.year == year and identical(result.guests, guests)
+
+  // An adult who notices anything gives all three tokens.
   claim every seat in 0..guests.size {
     if attention.has_reason_to_give(guests, seat, result.turns) {
       result.gifts.count(gift => gift.from == seat) == 3
