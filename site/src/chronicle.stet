@@ -2,7 +2,7 @@
 // saved.
 import random
 import ./choice { Attempt, choose }
-import ./dinner { Dinner, tries_at }
+import ./dinner { Dinner, is_deserved, roles_follow, tries_at }
 import ./family { Family, Id, Person, is_same_person }
 import ./founding { first_year }
 import ./guests { Guest }
@@ -102,6 +102,19 @@ pub fn Chronicle.serve(edit self, plan: Plan) {
   claim if @evenings.get(old @evenings.size) is some(evening) {
     guests.is_seated_from(evening.dinner.guests, old @family, 1964 + old @evenings.size)
       and every guest in evening.dinner.guests { has_fair_duties(guest, plan) }
+  }
+
+  // It's filed with the news that came before it, and roles change only by its triumphs.
+  claim if @evenings.get(old @evenings.size) is some(evening) {
+    evening.news == old @news
+      and years.is_reported(old @family, @family, @news, 1964 + @evenings.size)
+      and roles_follow(evening.dinner, evening.triumphs, old @family, @family)
+      and every at in evening.triumphs { is_deserved(evening.dinner, at, @family) }
+  }
+
+  // Nobody comes back.
+  claim every id, person in old @family.people {
+    person.parting is none or @family.people.get(id)?.parting == person.parting
   }
 
   if @is_finished() { return }

@@ -115,7 +115,7 @@ fn Dinner.mark_turn(self, at: Size, edit family: Family) -> Bool {
 
 // The turn was a child's own choice, and won a token tonight and 18 in all. The child now has that
 // role.
-spec fn is_deserved(dinner: Dinner, at: Size, family: Family) -> Bool {
+pub spec fn is_deserved(dinner: Dinner, at: Size, family: Family) -> Bool {
   turn = dinner.turns.get(at) else return false
   guest = dinner.guests[turn.seat]
   child = family.people.get(guest.person.id) else return false
@@ -127,7 +127,7 @@ spec fn is_deserved(dinner: Dinner, at: Size, family: Family) -> Bool {
 }
 
 // Nobody's role changes but by a triumph of their own.
-spec fn roles_follow(dinner: Dinner, triumphs: [Size], before: Family, after: Family) -> Bool {
+pub spec fn roles_follow(dinner: Dinner, triumphs: [Size], before: Family, after: Family) -> Bool {
   every id, person in after.people {
     person.role == before.people.get(id)?.role or any at in triumphs {
       at < dinner.turns.size and dinner.guests[dinner.turns[at].seat].person.id == id

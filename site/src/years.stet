@@ -121,7 +121,7 @@ pub spec fn is_undisturbed(before: Family, after: Family) -> Bool {
 }
 
 // The news is all true and all new, and it has every arrival, departure and new role.
-spec fn is_reported(before: Family, after: Family, news: [News], year: Int) -> Bool {
+pub spec fn is_reported(before: Family, after: Family, news: [News], year: Int) -> Bool {
   (every item in news { is_true(item, after, year) and is_new(item, before) })
     and (every id in before.people.size..after.people.size {
       any item in news { item.newcomer() == id }
