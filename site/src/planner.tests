@@ -64,3 +64,16 @@ test "the thought bubbles match the cards, and a rival who's ahead is named" {
   expect tab.count(css(".thought.role-entertainer")) == 2 and tab.count(css(".thought")) == 3
   expect outlook(tab, "Sadie") == ["Gus, who's further along, will steal it during the pudding."]
 }
+
+test "the arrow keys can pass over a job or a worker that's already taken" {
+  tab = open_tab("/")
+  tab.type("Job for Hugo", "quiz")
+  tab.focus("Job for Gus")
+  for _ in 0..6 { tab.press("down") }
+  expect tab.value("Job for Gus") == "piano" and tab.value("Job for Hugo") == "quiz"
+
+  tab.type("Baste the bird", "Mabel")
+  tab.focus("Wash up")
+  for _ in 0..5 { tab.press("down") }
+  expect tab.value("Wash up") == "Umar" and tab.value("Baste the bird") == "Mabel"
+}
