@@ -5,7 +5,7 @@ hgroup p, .too-small { margin: 0; color: var(--muted-foreground); font-size: .85
 .too-small { display: flex; align-items: center; min-height: 2.25rem }
 
 .requests { display: flex; gap: .4rem }
-.requests select { flex: 1; width: 0; text-overflow: ellipsis }
+.requests :global(select) { flex: 1; width: 0; text-overflow: ellipsis }
 .requests [aria-pressed=true] { background: var(--primary); color: var(--primary-foreground) }
 
 .prospects, .pulls { display: grid; gap: .5rem; margin: 0; padding: 0; list-style: none }

@@ -3,6 +3,7 @@ import icons { Icon }
 import ./cameo { Cameo }
 import ./choice
 import ./dinner { tokens_for_a_role }
+import ./duty_list { DutyList }
 import ./emblems { RoleName }
 import ./family { Person, age_of_adulthood }
 import ./game
@@ -50,16 +51,16 @@ view Requests(guest: Guest) {
   person = guest.person
 
   <div class="requests">
-    <select
-      aria-label="Job for {person.name}"
-      value={guest.job?.name else ""}
-      on.change={game.give_job(person.id, Job.from_name(value))}
+    <DutyList
+      label="Job for {person.name}"
+      chosen={guest.job?.name else ""}
+      on.choose={game.give_job(person.id, Job.from_name(value))}
     >
       <option value="">"No job"</option>
       for job in Job.all if can_do(job, guest.age, game.history.family) {
         <option value={job.name}>{job_title(job)}</option>
       }
-    </select>
+    </DutyList>
     <button
       aria-label="Ask {person.name} for the story"
       aria-pressed={guest.is_teller}

@@ -50,6 +50,8 @@ pub fn give_chore(job: Job, id: Id?) {
   revise(it => if id is some(worker) { it.assign(worker, job) } else { it.cancel(job) })
 }
 
+pub fn restore_jobs(jobs: Map<Id, Job>) { revise(it => it.jobs = copy jobs) }
+
 pub fn ask_for_story(teller: Id?) { revise(it => it.teller = teller) }
 
 pub fn serve() {

@@ -12,7 +12,7 @@
 aside { display: grid; gap: .45rem; padding: .9rem 1rem }
 h3 { margin: 0; font-size: 1.1rem }
 .picker { display: flex; justify-content: space-between; align-items: center; gap: .5rem }
-.picker select { width: 7.5rem }
+.picker :global(select) { width: 7.5rem }
 .picker span { display: grid; line-height: 1.2 }
 .picker small { color: var(--muted-foreground); font-weight: normal }
 

@@ -1,5 +1,6 @@
 // Everything that the player decides before a dinner.
 import ./child_card { ChildCard }
+import ./duty_list { DutyList }
 import ./emblems { RoleName }
 import ./family { Id }
 import ./game
@@ -57,16 +58,16 @@ view Chores() {
 view Picker(label: Str, hint: Str, people: [Guest], chosen: Id?, on.pick: Id?) {
   <label class="picker">
     <span>{label} <small>{hint}</small></span>
-    <select
-      aria-label={label}
-      value={people.first_where(guest => guest.person.id == chosen)?.person.name else ""}
-      on.change={on.pick(people.first_where(guest => guest.person.name == value)?.person.id)}
+    <DutyList
+      label={label}
+      chosen={people.first_where(guest => guest.person.id == chosen)?.person.name else ""}
+      on.choose={on.pick(people.first_where(guest => guest.person.name == value)?.person.id)}
     >
       <option value="">"Nobody"</option>
       for guest in people.sorted_by(guest => guest.person.id) key guest.person.id {
         <option value={guest.person.name}>{guest.person.name}</option>
       }
-    </select>
+    </DutyList>
   </label>
 }
 

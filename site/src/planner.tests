@@ -78,6 +78,19 @@ test "the arrow keys can pass over a job or a worker that's already taken" {
   expect tab.value("Wash up") == "Umar" and tab.value("Baste the bird") == "Mabel"
 }
 
+test "a job isn't given back once the list has been left, or over another tab's change" {
+  tab = open_tab("/")
+  tab.type("Job for Hugo", "piano")
+  tab.type("Job for Gus", "piano")
+  tab.focus("Wash up")
+  tab.type("Job for Gus", "quiz")
+  expect tab.value("Job for Hugo") == ""
+
+  open_tab("/").type("Wash up", "Walt")
+  tab.press("down")
+  expect tab.value("Job for Gus") == "plates" and tab.value("Wash up") == "Walt"
+}
+
 // A list that hands out jobs.
 type Menu = job_for(name: Text) | worker_for(Job)
 
