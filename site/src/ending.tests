@@ -1,5 +1,7 @@
 import test_tabs { css }
+import ./chronicle { Chronicle }
 import ./plan { Plan }
+import ./roles { Job }
 import ./sample { adult, child }
 import ./visits { open_game }
 
@@ -21,4 +23,44 @@ test "a child who washed up instead of ever taking a turn was still raised here"
   expect tab.has_text(css(".bulletin"), "Of the 9 children")
   tab.click("Hugo, who grew up in the audience")
   expect tab.texts(css(".life h3")) == ["Hugo, who grew up in the audience"]
+}
+
+// Who a person was to the family, going only by the dinners' records.
+fn true_title(history: Chronicle, person: Person) -> Text {
+  guests = history.evenings.flat_map(evening => copy evening.dinner.guests)
+  ages = guests.filter(guest => guest.person.id == person.id).map(guest => guest.age)
+  was_wed = history.evenings.any(evening => {
+    evening.news.any(item => item is :wedding(id, _) and id == person.id)
+  })
+
+  shy = if person.is_shy { "shy " } else { "" }
+  match person.role {
+    some(role) if ages[0] < 18 => "How {shy}{person.name} became the family's {role.name}"
+    some(role) => "{person.name}, the family's {role.name}"
+    none if was_wed => "{person.name}, who married in"
+    none if ages.any(age => age >= 18) => "{person.name}, who grew up in the audience"
+    none => "{person.name}, who's still finding a place"
+  }
+}
+
+// With the same chore every year, the eldest child can miss every turn.
+test "each title is true, and the last page has all who dined here as children" with test_tabs {
+  (seed, job) = (u32(each(0..4)), each(Job.piano, :basting, :custard, :dishes))
+  var plan = Plan {}
+  plan.assign(5, job)
+  plans = List.filled(36, plan)
+  history = Chronicle(seed, plans)
+  people = history.family.people
+  expect people.map(person => life.title(person, history.last_age(person)))
+    == people.map(person => true_title(history, person))
+
+  children = people.filter(person => {
+    history.evenings.any(evening => {
+      evening.dinner.guests.any(guest => guest.person.id == person.id and guest.age < 18)
+    })
+  })
+
+  tab = open_game(plans, seed: seed)
+  expect tab.texts(css(".lives li")) == children.map(person => true_title(history, person))
+  expect tab.has_text(css(".bulletin"), "Of the {children.size} children")
 }
