@@ -10,7 +10,7 @@ import ./photograph { Photograph }
 import ./years { last_year }
 
 pub view Ending() {
-  live raised = game.history.family.people.filter(person => not person.attempts.is_empty())
+  live raised = game.history.family.people.filter(was_raised_here)
   live evenings = game.history.evenings
 
   <header class="heading">
@@ -40,6 +40,10 @@ pub view Ending() {
       </li>
     }
   </ul>
+}
+
+fn was_raised_here(person: Person) -> Bool {
+  person.is_kin() and person.age_in(first_year) < age_of_adulthood
 }
 
 fn tally(raised: [Person]) -> Text {

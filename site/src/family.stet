@@ -30,6 +30,9 @@ pub data Person {
 
 pub fn Person.is_here(self) -> Bool { @parting is none }
 
+// They were born into the family, unlike its two founders and those who married in.
+pub fn Person.is_kin(self) -> Bool { not @parents.is_empty() }
+
 pub fn Person.holds(self, role: Role) -> Bool {
   claim result == (@parting is none and @role == role)
 

@@ -34,7 +34,7 @@ pub fn title(person: Person, age: Int) -> Text {
     some(role) => "How {name} became the family's {noun(role)}"
     none if age < age_of_first_turn => "{person.name}, the baby"
     none if age < age_of_adulthood => "{person.name}, who's still finding a place"
-    none if person.attempts.is_empty() => "{person.name}, who married in"
+    none if not person.is_kin() => "{person.name}, who married in"
     none => "{person.name}, who grew up in the audience"
   }
 }

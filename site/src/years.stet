@@ -174,9 +174,9 @@ fn chance_of_moving(family: Family, person: Person, year: Int) -> Int {
   (here, age) = (family.here(), person.age_in(year))
   has_young_child =
     family.children_of(person.id).any(child => child.age_in(year) < age_of_adulthood)
-  heirs = here.count(other => other.id != person.id and is_kin(other) and other.age_in(year) < 30)
+  heirs = here.count(other => other.id != person.id and other.is_kin() and other.age_in(year) < 30)
   is_needed = has_young_child or heirs < 3 or here.size - 2 < fewest_seats
-  if not is_kin(person) or age <= age_of_adulthood or 28 < age < 55 or is_needed { return 0 }
+  if not person.is_kin() or age <= age_of_adulthood or 28 < age < 55 or is_needed { return 0 }
 
   restlessness = if person.role is none { 20 } else { 2 }
   if here.size >= most_seats - 1 { restlessness + 15 } else { restlessness }
@@ -186,7 +186,7 @@ fn chance_of_moving(family: Family, person: Person, year: Int) -> Int {
 fn chance_of_marrying(family: Family, person: Person, year: Int) -> Int {
   claim result == 0 or headcount(family) < 14
 
-  is_eligible = is_kin(person) and person.partner is none and 21 <= person.age_in(year) <= 40
+  is_eligible = person.is_kin() and person.partner is none and 21 <= person.age_in(year) <= 40
   if not is_eligible or is_full(family) or unknown_roles(family).is_empty() { return 0 }
   if year < first_year + 2 { 0 } else if year == first_year + 2 { 100 } else { 35 }
 }
@@ -197,7 +197,7 @@ fn chance_of_a_baby(family: Family, person: Person, year: Int) -> Int {
   born = family.children_of(person.id)
   is_ready = born.size < 2 and born.all(child => child.age_in(year) >= 3)
   is_in_time = person.age_in(year) <= 38 and year <= last_year - 7
-  if is_kin(person)
+  if person.is_kin()
       and person.partner is not none
       and is_ready
       and is_in_time
@@ -218,8 +218,6 @@ fn wed(edit family: Family, person: Person, edit rng: Rng) -> News {
   role = looks.pick(edit rng, unknown_roles(family))
   :wedding(family.marry(person.id, newcomer, role), role)
 }
-
-fn is_kin(person: Person) -> Bool { not person.parents.is_empty() }
 
 fn is_full(family: Family) -> Bool { family.here().size >= most_seats }
 
