@@ -65,3 +65,12 @@ test "the children who won nothing look glum in the photograph" {
   glum = ["Hugo", "Gus", "Sadie"].map(name => tab.count(css("[data-name={name}] .mood-glum")))
   expect glum == [1, 1, 0] and tab.count(css(".mood-glum")) == 2
 }
+
+test "the ledger has room for all four of those who applaud the piano" {
+  tab = open_tab("/")
+  tab.resize(1280, 800)
+  tab.type("Job for Gus", "piano")
+  tab.click("Serve dinner")
+  tab.click("Skip to the photograph")
+  expect not tab.overflows_horizontally(css("td", text: "Priya 1, Umar 1, Walt 1, Alfie 1"))
+}
