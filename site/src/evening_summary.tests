@@ -1,4 +1,6 @@
 import test_tabs { BrowserTab, css, open_tab }
+import ./sample { played_busily }
+import ./visits { open_busy_game }
 
 with test_tabs
 
@@ -73,4 +75,19 @@ test "the ledger has room for all four of those who applaud the piano" {
   tab.click("Serve dinner")
   tab.click("Skip to the photograph")
   expect not tab.overflows_horizontally(css("td", text: "Priya 1, Umar 1, Walt 1, Alfie 1"))
+}
+
+test "a family's busiest dinner has every turn in the ledger, and no text cut off, at any width" {
+  set_time_limit(2m)
+  seed = u32(each(0, 1, 13))
+  dinners = played_busily(seed).evenings.map(evening => copy evening.dinner)
+  busiest = dinners.max_by(it => it.gifts.size + it.turns.size) else panic("a game has dinners")
+  tab = open_busy_game(seed, busiest.year - 1964)
+  tab.click("Serve dinner")
+  tab.click("Skip to the photograph")
+  for width in [1920, 1280, 1024, 800, 700, 390] {
+    tab.resize(width, 600)
+    expect tab.count(css(".ledger tbody .role-name")) == busiest.turns.size
+    expect not tab.overflows_horizontally(css(".ledger :is(td, th), figcaption p, html"))
+  }
 }
