@@ -14,11 +14,11 @@ pub Entry is fields.Fields
 
 pub view EveningSummary(evening: Evening) {
   live columns = [
-    data_table.column("course", "Course", sortable: false),
-    data_table.column("who", "Who"),
-    data_table.column("role", "Playing"),
-    data_table.column("tokens", "Tokens", numeric: true),
-    data_table.column("from", "From", sortable: false),
+    data_table.column("course", "Course", sortable: false, width: 100),
+    data_table.column("who", "Who", width: 100),
+    data_table.column("role", "Playing", width: 160),
+    data_table.column("tokens", "Tokens", width: 100, numeric: true),
+    data_table.column("from", "From", sortable: false, cell_class: "wrap"),
   ]
   live table = data_table.table(
     entries(evening.dinner),
