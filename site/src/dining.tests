@@ -1,4 +1,5 @@
 import test_tabs { BrowserTab, css, open_tab }
+import ./plan { Plan }
 import ./visits { open_game, piano_years }
 
 with test_tabs
@@ -35,6 +36,15 @@ test "the years pass until there's news, or a child wins a role" {
   }
 
   expect tab.has_text(css(".note-triumph"), "Now Gus was the family's entertainer")
+}
+
+test "the years stop passing for the news that a child has grown up" {
+  tab = open_game(List.filled(7, Plan {}))
+  tab.click("Let the years pass")
+  expect tab.is_visible("The Marlowe family, 1971")
+  tab.click("On to 1972")
+  expect tab.texts(css("[aria-label='Family news'] li"))
+    == ["Hugo is grown up now, with attention to give."]
 }
 
 test "a double click moves the game on by only one step" {
