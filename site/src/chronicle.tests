@@ -1,3 +1,4 @@
+import ./bulletin
 import ./roles { Role }
 import ./sample { played_carelessly }
 
@@ -49,17 +50,21 @@ test "there's no dinner after the last exposure" {
 }
 
 test "coasting stops at the first year with a triumph or with news, and can be replayed" {
-  seed = u32(each(0..5))
+  seed = u32(each(0..20))
   var chronicle = Chronicle(seed), plans = List<Plan>()
   while not chronicle.is_finished() {
-    start = chronicle.evenings.size
-    plans.append(chronicle.coast(Plan {}))
-    stretch = chronicle.evenings[start..]
-    expect stretch[1..].all(evening => evening.news.is_empty())
-    expect stretch[..stretch.size - 1].all(evening => evening.triumphs.is_empty())
+    var year_by_year = copy chronicle
+    served = chronicle.coast(Plan {})
+    for at, plan in served {
+      year_by_year.serve(plan)
+      has_triumph = year_by_year.evenings.last()?.triumphs.is_empty() == false
 
-    has_triumph = not stretch[stretch.size - 1].triumphs.is_empty()
-    expect has_triumph or not chronicle.news.is_empty() or chronicle.is_finished()
+      // News is whatever the player would have been told before the next dinner.
+      has_news = not bulletin.items(year_by_year).is_empty()
+      expect (has_triumph or has_news or year_by_year.is_finished()) == (at == served.size - 1)
+    }
+
+    plans.append(served)
   }
 
   expect Chronicle(seed, plans) == chronicle
