@@ -1,6 +1,6 @@
 // The family's news, as it's told to the player before a dinner. It isn't part of the album.
 import ./chronicle { Chronicle }
-import ./family { Family, Id, age_of_adulthood }
+import ./family { Family, Id }
 import ./roles { Role }
 import ./room { leaves }
 import ./wording { listed }
@@ -13,10 +13,8 @@ pub fn items(chronicle: Chronicle) -> List<Item> {
   (family, year) = (chronicle.family, chronicle.year())
   var found = chronicle.news.map(news => item(family, year, news))
 
-  for person in family.here() {
-    if person.age_in(year) == age_of_adulthood {
-      found.push(Item { text: "{person.name} is grown up now, with attention to give." })
-    }
+  for person in chronicle.newly_grown() {
+    found.push(Item { text: "{person.name} is grown up now, with attention to give." })
   }
 
   if chronicle.evenings.last() is some(last)

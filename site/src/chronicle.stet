@@ -3,7 +3,7 @@
 import random
 import ./choice { Attempt, choose }
 import ./dinner { Dinner, is_deserved, roles_follow, tries_at }
-import ./family { Family, Id, Person, is_same_person }
+import ./family { Family, Id, Person, age_of_adulthood, is_same_person }
 import ./founding { first_year }
 import ./guests { Guest }
 import ./plan { Plan, suits }
@@ -87,6 +87,11 @@ pub fn Chronicle.year(self) -> Int { first_year + @evenings.size }
 
 pub fn Chronicle.is_finished(self) -> Bool { @evenings.size >= exposures }
 
+// Those for whom the next dinner is their first as an adult.
+pub fn Chronicle.newly_grown(self) -> List<Person> {
+  @family.here().filter(person => person.age_in(@year()) == age_of_adulthood)
+}
+
 // A person's age now, or else at the last dinner that they came to.
 pub fn Chronicle.last_age(self, person: Person) -> Int {
   if person.is_here() { return person.age_in(min(@year(), last_year)) }
@@ -155,7 +160,8 @@ pub fn Chronicle.coast(edit self, plan: Plan) -> List<Plan> {
     fitted = (served.last() else plan).fitted(@family, @year())
     @serve(fitted)
     served.push(fitted)
-    if not @news.is_empty() or @evenings.last()?.triumphs.is_empty() == false { break }
+    has_news = not @news.is_empty() or not @newly_grown().is_empty()
+    if has_news or @evenings.last()?.triumphs.is_empty() == false { break }
   }
 
   served
