@@ -67,6 +67,18 @@ test "a child's title page charts the tokens that the ledgers showed" {
   expect units.all(unit => (unit - units[0]).abs() < 0.1)
 }
 
+// At 5, Sadie wins 3 tokens for the debate, and 3 each for her song and her story.
+test "the emblem under a bar is for the role that won most, over all of its turns" {
+  var plan = Plan { seating: [1, 5, 4, 6, 0, 7, 3, 2], teller: 7 }
+  plan.assign(7, :debate)
+  plan.assign(3, :basting)
+  tab = open_game([plan, plan])
+  tab.click("Album")
+  tab.type("Follow", "Follow Sadie")
+  expect tab.texts(css("[data-age='5'] .total")) == ["9"]
+  expect tab.count(css("[data-age='5'] .best.role-entertainer")) == 1
+}
+
 test "the page shows each person the captions from their own memory" {
   var plan = Plan { seating: [4, 6, 0, 1, 2, 3, 5, 7], teller: 5 }
   plan.assign(6, :piano)
