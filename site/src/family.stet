@@ -44,7 +44,23 @@ pub fn Person.age_in(self, year: Int) -> Int { year - @born }
 pub fn Person.tokens_for(self, role: Role) -> Int {
   claim result == total_won(self, role)
 
-  @attempts.sum(attempt => if attempt.role == role { attempt.tokens } else { 0 })
+  winnings(@attempts, role)
+}
+
+// The role that won the most over these tries.
+pub fn best_role(attempts: [Attempt]) -> Role? {
+  claim if result is some(best) {
+    attempts.any(attempt => attempt.role == best)
+      and every attempt in attempts { winnings(attempts, attempt.role) <= winnings(attempts, best) }
+  } else {
+    attempts.is_empty()
+  }
+
+  attempts.max_by(attempt => attempt.tokens)?.role
+}
+
+fn winnings(attempts: [Attempt], role: Role) -> Int {
+  attempts.sum(attempt => if attempt.role == role { attempt.tokens } else { 0 })
 }
 
 pub spec fn total_won(person: Person, role: Role) -> Int {

@@ -2,7 +2,7 @@
 import ./cameo { Cameo }
 import ./choice { Attempt }
 import ./emblems { Emblem, RoleName }
-import ./family { Person, age_of_adulthood, age_of_first_turn }
+import ./family { Person, age_of_adulthood, age_of_first_turn, best_role }
 import ./roles { Role }
 import ./wording { noun }
 
@@ -73,7 +73,7 @@ fn at_age(person: Person, age: Int) -> List<Attempt> {
 }
 
 view Bar(attempts: [Attempt], unit: F64) {
-  best = attempts.max_by(it => it.tokens) else return
+  best = best_role(attempts) else return
   total = attempts.sum(it => it.tokens)
 
   for i, attempt in attempts key i {
@@ -87,8 +87,8 @@ view Bar(attempts: [Attempt], unit: F64) {
     />
   }
   <text class="total" y={-unit * F64(total) - 5.0}>"{total}"</text>
-  <g class="best role-{best.role.name}" transform="translate(0 16)">
+  <g class="best role-{best.name}" transform="translate(0 16)">
     <circle r="11"/>
-    <Emblem role={best.role} size={14}/>
+    <Emblem role={best} size={14}/>
   </g>
 }
