@@ -56,7 +56,7 @@ pub fn best_role(attempts: [Attempt]) -> Role? {
     attempts.is_empty()
   }
 
-  attempts.max_by(attempt => attempt.tokens)?.role
+  attempts.max_by(attempt => winnings(attempts, attempt.role))?.role
 }
 
 fn winnings(attempts: [Attempt], role: Role) -> Int {

@@ -45,7 +45,7 @@ fn tried(person: Person) -> List<Role> {
     .sorted_by(role => -person.tokens_for(role))
 }
 
-// Each dinner has a bar, with a band for each role that won anything. The emblem under it is for
+// Each dinner has a bar, with a band for each turn that won anything. The emblem under it is for
 // the role that did best.
 view Childhood(person: Person) {
   live ages = List.filled_by(age_of_adulthood - age_of_first_turn, i => age_of_first_turn + i)
