@@ -53,6 +53,16 @@ test "of two children who earn a role on one night, the first to do so keeps it"
   expect family.people.map(person => person.role) == [Role.rebel, none, none]
 }
 
+// README.md has this among its open questions.
+test "a crown doesn't protect its wearer until the next dinner" {
+  tom = Guest { ..child(0, "Tom", :entertainer, won: 17), is_teller: true }
+  ida = Guest { ..child(2, "Ida", :entertainer, won: 20), job: :dishes }
+  diners: List<Guest> = [tom, adult(1, "Gran"), ida]
+  expect dine(diners).people[0].role == Role.entertainer
+  expect Dinner(1964, diners).turns.map(turn => (turn.course, turn.upstaged_by))
+    == [(:pudding, none), (:story, 2)]
+}
+
 // The rest of this file is a slow reading of "How to play" and README.md, tried on whole games.
 
 // The turns that someone takes, if they're in the room.
