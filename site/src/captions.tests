@@ -37,6 +37,11 @@ test "a caption says who was in the way, and what was given up" {
   ]
 }
 
+test "a caption doesn't tell of the years that came after its dinner" {
+  expect story_of(hugo, List.filled(6, Plan {}))[1969 - 1964]
+    == "Being helpful had fallen flat, so Hugo wore something held together with safety pins. Mabel and Walt rose to the bait."
+}
+
 test "the uncle's caption has the piano only if he wasn't washing up" {
   var plan = Plan { seating: [umar, gus, 0, 1, 2, 3, hugo, 7] }
   plan.assign(gus, :piano)
