@@ -63,7 +63,7 @@ rebel | young | went on strike under the table | I live here now.
 rebel | young | came to dinner in rubber boots | These ARE my good shoes.
 rebel | older | took issue with the government, and the gravy | Well, somebody has to say it.
 rebel | older | demanded to know why they always had turkey | But who decided? Who?
-rebel | older | wore something that was discussed for years | It's supposed to look like this.
+rebel | older | wore something held together with safety pins | It's supposed to look like this.
 rebel | job | turned the debate into a trial of the turkey | I call my first witness.
 rebel | job | opened the debate by disagreeing with everyone | I put it to you that you're all wrong.
 rebel | job | proposed a motion to abolish bedtime | All those in favor?
@@ -74,7 +74,7 @@ peacemaker | young | went round the table giving out hugs | You're next.
 peacemaker | older | changed the subject just in time | Hasn't the garden done well?
 peacemaker | older | found a way for both sides to be right | I think you're saying the same thing.
 peacemaker | older | quietly moved the carving knife out of an argument | Shall I just take that?
-peacemaker | job | gave a toast that ended a long sulk | To letting bygones be bygones.
+peacemaker | job | gave a toast that ended a sulk | To letting bygones be bygones.
 peacemaker | job | gave a toast that left nobody out | To every one of us.
 peacemaker | job | toasted each person's best quality | And as for you, your patience.
 peacemaker | story | told a story in which everyone made up | And they were friends ever after.

@@ -112,5 +112,5 @@ test "the pinned games have the same captions, for everyone and for each person"
     }
   }
 
-  expect fingerprint(lines) == "8addc0415d1e7c7c"
+  expect fingerprint(lines) == "4b6eb4cc7ab12738"
 }
