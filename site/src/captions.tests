@@ -5,6 +5,7 @@ import ./plan { Plan }
 import ./sample { is_in_room, played_carelessly }
 import ./visits { piano_years }
 
+const mabel = 2
 const umar = 4
 const hugo = 5
 const gus = 6
@@ -40,6 +41,12 @@ test "a caption says who was in the way, and what was given up" {
 test "a caption doesn't tell of the years that came after its dinner" {
   expect story_of(hugo, List.filled(6, Plan {}))[1969 - 1964]
     == "Being helpful had fallen flat, so Hugo wore something held together with safety pins. Mabel and Walt rose to the bait."
+}
+
+test "a grown-up's turn can get no more than a glance too" {
+  expect story_of(mabel, piano_years(4))[0].starts_with(
+    "Mabel, the family's helper, fixed the wobbly table leg between mouthfuls. It got no more than a glance."
+  )
 }
 
 test "the uncle's caption has the piano only if he wasn't washing up" {

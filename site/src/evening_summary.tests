@@ -60,6 +60,28 @@ test "each child gets a caption, and next year's cards count the tokens" {
     == ["Entertainer leaning 1 + attention 3", "Dreamer leaning 4 − neglect 3"]
 }
 
+test "a caption says that nobody looked up only where the card said that nobody would" {
+  tab = open_tab("/")
+  tab.type("Job for Gus", "debate")
+  tab.type("Tell the story", "Mabel")
+  tab.type("Wash up", "Alfie")
+  expect tab.texts(css(".child[data-name=Gus] .prospects small"))
+    == ["No grown-up is close enough to notice.", "Every grown-up will notice."]
+
+  tab.click("Serve dinner")
+  tab.click("Skip to the photograph")
+  expect tab.texts(css("figcaption p")).filter(it => it.contains("Gus")) == [
+    "At 7, shy Gus explained how to live on the moon. Nobody looked up. Gus also opened the debate by disagreeing with everyone, but got no more than a glance.",
+  ]
+
+  // The ledger is only about tokens, so it has the same word for both turns.
+  (names, sources) = (column(tab, 2), column(tab, 5))
+  expect List
+      .filled_by(names.size, row => "{names[row]}: {sources[row]}")
+      .filter(it => it.starts_with("Gus"))
+    == ["Gus: Nobody", "Gus: Nobody"]
+}
+
 test "the children who won nothing look glum in the photograph" {
   tab = open_tab("/")
   tab.click("Serve dinner")

@@ -41,6 +41,19 @@ test "whoever is washing up, or in bed, leaves the table for that course" {
   expect tab.count(css(".token")) == 15 and tab.count(css(".token.won")) == 15
 }
 
+test "a wish that's noticed but wins nothing gets a glance, in the narration and the caption" {
+  tab = open_tab("/")
+  tab.type("Job for Gus", "wishbone")
+  tab.type("Tell the story", "Mabel")
+  tab.type("Wash up", "Alfie")
+  tab.click("Serve dinner")
+  skip_to(tab, "Gus")
+  told = "Gus pulled the wishbone and wished out loud. It got no more than a glance."
+  expect narration(tab) == told
+  tab.click("Skip to the photograph")
+  expect tab.texts(css("figcaption p")).has("At 7, shy {told}")
+}
+
 test "a reload in the middle of dinner keeps that dinner, and the plan carries over" {
   tab = open_tab("/")
   tab.type("Job for Gus", "piano")
