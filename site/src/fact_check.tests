@@ -1,15 +1,18 @@
 // Checks every word of every caption in whole games. From the dinners' own records, it lists each
 // passage that would be true of a person's evening and that they were there for, and a caption has
-// to be made of nothing else. It uses nothing from moments.stet, so as not to share a slip with it.
+// to be made of nothing else. That list owes nothing to moments.stet, so as not to share a slip
+// with it.
 import ./captions
 import ./chronicle { Chronicle, Evening }
 import ./family { Id, Person }
 import ./guests { Guest }
 import ./memory { Memory }
+import ./moments
+import ./outlook
 import ./roles { Role }
 import ./sample { is_in_room, played_busily, played_carelessly }
-import ./turns { Cue }
-import ./wording { pursuit, response }
+import ./turns { Cue, Turn }
+import ./wording { pursuit, reception, response }
 
 type Topic =
   | birth
@@ -45,13 +48,35 @@ data Sight {
   told: Text,
   givers: List<Text>,
   rival: Text?,
+  is_noticed: Bool,
   is_triumph: Bool,
 }
 
 fn Sight.is_chosen(self) -> Bool { @who.intent == @role }
 
-fn Sight.is_shy(self) -> Bool {
-  @who.person.is_shy and @who.person.role is none and @who.age < 18
+fn Sight.is_shy(self) -> Bool { is_shy(@who) }
+
+fn is_shy(who: Guest) -> Bool {
+  who.person.is_shy and who.person.role is none and who.age < 18
+}
+
+// Whether any other grown-up in the room is near enough. A job or the story reaches every seat, and
+// any other turn carries three chairs each way, or one for a shy child.
+fn is_in_earshot(guests: [Guest], turn: Turn) -> Bool {
+  reach = if turn.cue != :own_idea {
+    guests.size
+  } else if is_shy(guests[turn.seat]) {
+    1
+  } else {
+    3
+  }
+
+  for seat, guest in guests {
+    is_near = 1 <= (seat - turn.seat).abs() <= reach
+    if is_near and guest.age >= 18 and is_in_room(guest, turn.course) { return true }
+  }
+
+  false
 }
 
 const script: [u8] = embed "bits.txt"
@@ -78,6 +103,7 @@ fn sights_of(evening: Evening) -> List<Sight> {
       told: telling(dinner.guests[turn.seat], turn.role, turn.cue),
       givers: gifts.map(gift => copy dinner.guests[gift.from].person.name),
       rival: turn.upstaged_by.map(seat => copy dinner.guests[seat].person.name),
+      is_noticed: turn.upstaged_by is none and is_in_earshot(dinner.guests, turn),
       is_triumph: evening.triumphs.has(at),
     }
   })
@@ -92,6 +118,7 @@ fn how_it_went(sight: Sight) -> Text {
   verb = response(sight.role)
   names = Map.of(sight.givers, name => (copy name, true)).keys()
   match names {
+    [] if sight.is_noticed => "It got no more than a glance."
     [] => "Nobody looked up."
     [a] => "Only {a} {verb}."
     [a, b] => "{a} and {b} {verb}."
@@ -175,7 +202,8 @@ fn turn_passages(guest: Guest, seen: [Sight], past: [Sight]) -> List<Passage> {
     found.append(tellings(sight, past))
     outcome = match sight.rival {
       some(rival) => ", but was upstaged by {rival}"
-      none => if sight.givers.is_empty() { ", unnoticed" } else { "" }
+      none if not sight.givers.is_empty() => ""
+      none => if sight.is_noticed { ", but got no more than a glance" } else { ", unnoticed" }
     }
 
     found.push(Passage { topic: :aside, text: "{name} also {sight.told}{outcome}." })
@@ -309,3 +337,19 @@ test "every word of a caption is true, and was witnessed by its subject" {
 }
 
 test "the captions of any family are true" (seed: u32) { _ = check_album(played_busily(seed)) }
+
+// A caption has at most two of a person's turns, but the narration has them all.
+test "every turn is narrated as it went, and nobody looks up only if its card said so" (seed: u32) {
+  for evening in played_busily(seed).evenings {
+    dinner = evening.dinner
+    for at, sight in sights_of(evening) {
+      :deed(deed) = moments.of_turn(evening, at).what else panic("a turn is a deed")
+      expect reception(deed) == how_it_went(sight)
+
+      cards = outlook.prospects(dinner.guests, dinner.turns[at].seat)
+      card = cards.first_where(it => it.cue == sight.cue) else panic("each turn is on the card")
+      expect (reception(deed) == "Nobody looked up.")
+        == (card.text == "No grown-up is close enough to notice.")
+    }
+  }
+}
