@@ -26,6 +26,22 @@ pub fn notices(guests: [Guest], seat: Seat, turn: Turn) -> Bool {
     and loudness(turn.cue, guests[turn.seat].is_shy(), (seat - turn.seat).abs()) > 0
 }
 
+// The adults who notice a turn, whether or not they give it a token.
+pub fn audience(guests: [Guest], turn: Turn) -> List<Seat> {
+  claim result.is_empty() == not is_noticed(guests, turn)
+
+  var found = List<Seat>()
+  for seat, guest in guests {
+    if guest.is_adult() and notices(guests, seat, turn) { found.push(seat) }
+  }
+
+  found
+}
+
+pub spec fn is_noticed(guests: [Guest], turn: Turn) -> Bool {
+  any seat in 0..guests.size { guests[seat].age >= 18 and notices(guests, seat, turn) }
+}
+
 fn interest(guests: [Guest], seat: Seat, turn: Turn) -> Int {
   (listener, performer) = (guests[seat], guests[turn.seat])
   fondness = if listener.person.soft_spot == turn.role { 8 } else { 0 }

@@ -146,7 +146,7 @@ fn aside(other: Try) -> Text {
   outcome = if deed.upstaged_by is some(rival) {
     ", but was upstaged by {rival.name}"
   } else if deed.givers.is_empty() {
-    ", unnoticed"
+    if deed.is_noticed { ", but got no more than a glance" } else { ", unnoticed" }
   } else {
     ""
   }

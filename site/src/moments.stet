@@ -1,4 +1,5 @@
 // An evening as a list of moments, each with a time and a place, so that it's clear who saw what.
+import ./attention
 import ./chronicle { Evening }
 import ./dinner { Dinner }
 import ./family { Family, Id, Parting, Person }
@@ -9,7 +10,8 @@ import ./turns { Cue }
 
 pub data Someone { id: Id, name: Text, gender: Gender, age: Int }
 
-// A turn as it looked to those in the room. `givers` has an entry for each token.
+// A turn as it looked to those in the room. `givers` has an entry for each token, and
+// `is_noticed` says whether any adult noticed it, even without giving one.
 pub data Deed {
   role: Role,
   cue: Cue,
@@ -17,6 +19,7 @@ pub data Deed {
   is_shy: Bool,
   is_holder: Bool,
   is_triumph: Bool,
+  is_noticed: Bool,
   givers: List<Someone>,
   upstaged_by: Someone?,
 }
@@ -89,6 +92,7 @@ pub fn of_turn(evening: Evening, at: Size) -> Moment {
     is_shy: guest.is_shy(),
     is_holder: guest.person.role == turn.role,
     is_triumph: evening.triumphs.has(at),
+    is_noticed: not attention.audience(dinner.guests, turn).is_empty(),
     givers: dinner.gifts_to(at).map(gift => someone(dinner.guests[gift.from].person, dinner.year)),
     upstaged_by: turn.upstaged_by.map(seat => someone(dinner.guests[seat].person, dinner.year)),
   }
@@ -181,6 +185,7 @@ pub spec fn tells_of_turn(it: Moment, evening: Evening, at: Int) -> Bool {
     and deed.is_holder == (guest.person.role == turn.role)
     and deed.is_shy == (guest.person.is_shy and guest.person.role is none and 3 <= guest.age < 18)
     and deed.is_triumph == (any won in evening.triumphs { won == at })
+    and deed.is_noticed == attention.is_noticed(dinner.guests, turn)
     and deed.givers.size == gifts.size
     and (every i, gift in gifts {
       gift.from < dinner.guests.size and names(deed.givers[i], dinner.guests[gift.from])

@@ -23,13 +23,7 @@ pub fn prospects(guests: [Guest], seat: Seat) -> List<Prospect> {
 }
 
 fn prospect(guests: [Guest], turn: Turn) -> Prospect {
-  var audience = List<Text>()
-  for seat, guest in guests {
-    if guest.is_adult() and attention.notices(guests, seat, turn) {
-      audience.push(guest.person.name)
-    }
-  }
-
+  audience = attention.audience(guests, turn).map(seat => copy guests[seat].person.name)
   text = if turn.upstaged_by is some(rival) {
     person = guests[rival].person
     reason = if person.role == turn.role { "the {noun(turn.role)}" } else { "who's further along" }

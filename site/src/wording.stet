@@ -102,6 +102,7 @@ pub fn reception(deed: Deed) -> Text {
   if deed.upstaged_by is some(rival) { return "But that was {rival.name}'s territory." }
   names = admirers(deed)
   match names.size {
+    0 if deed.is_noticed => "It got no more than a glance."
     0 => "Nobody looked up."
     1 => "Only {names[0]} {response(deed.role)}."
     2..=4 => "{listed(names)} {response(deed.role)}."
