@@ -49,6 +49,13 @@ test "a grown-up's turn can get no more than a glance too" {
   )
 }
 
+test "a try that won nothing fell flat, and one that won a token barely caught on" {
+  expect story_of(gus, List.filled(11, Plan {}))[1973 - 1964..] == [
+    "Keeping the peace had fallen flat, so shy Gus knew exactly why the postman had been moved. Only Hugo leaned in.",
+    "Gossip had barely caught on, so shy Gus conducted an interview with the salt cellar. But that was Umar's territory.",
+  ]
+}
+
 test "the uncle's caption has the piano only if he wasn't washing up" {
   var plan = Plan { seating: [umar, gus, 0, 1, 2, 3, hugo, 7] }
   plan.assign(gus, :piano)
