@@ -33,6 +33,7 @@ type Topic =
   | flushed
   | job_to_heart
   | for_a_change
+  | barely_caught_on
   | fell_flat
 
 const leads: List<Topic> = Topic.all[Int(Topic.crowning)..]
@@ -180,7 +181,10 @@ fn openings(now: Sight, past: [Sight]) -> List<(Topic, Text)> {
   last = past.last_where(it => it.is_chosen()) else return [(:first_try, "At {now.who.age},")]
   won = past.filter(it => it.year == last.year and it.role == last.role).sum(it => it.givers.size)
   match won {
-    0..=1 if last.role != now.role => [(:fell_flat, "{pursuit(last.role)} had fallen flat, so")]
+    0 if last.role != now.role => [(:fell_flat, "{pursuit(last.role)} had fallen flat, so")]
+    1 if last.role != now.role => [
+      (:barely_caught_on, "{pursuit(last.role)} had barely caught on, so"),
+    ]
     _ if last.role != now.role => [(:for_a_change, "For a change,")]
     0..=1 => [(:not_put_off, "Not put off yet,"), (:not_put_off, "Giving it another go,")]
     2..=4 => [(:warming, "Warming to it,"), (:warming, "A little bolder now,")]
