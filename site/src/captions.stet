@@ -115,7 +115,8 @@ fn lead_sentence(now: Try, earlier: [Try]) -> (Text, Note) {
   }
 
   if won >= 2 { return ("For a change, {name} {told}", :effort) }
-  ("{wording.pursuit(previous.deed.role)} had fallen flat, so {name} {told}", :turning_point)
+  fate = if won == 0 { "fallen flat" } else { "barely caught on" }
+  ("{wording.pursuit(previous.deed.role)} had {fate}, so {name} {told}", :turning_point)
 }
 
 // Each opening has two forms, so that one year doesn't read just like the last.

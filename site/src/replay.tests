@@ -112,5 +112,5 @@ test "the pinned games have the same captions, for everyone and for each person"
     }
   }
 
-  expect fingerprint(lines) == "bacc1629e82f607a"
+  expect fingerprint(lines) == "fca9160b704aed59"
 }
