@@ -56,6 +56,9 @@ main, .masthead { max-width: 76rem; margin: auto; padding: 0 1rem }
   .masthead [role=tablist] { order: 1; width: 100% }
 }
 
+.lost-save { display: flex; justify-content: space-between; align-items: center; gap: 1rem; max-width: none; margin-top: .7rem }
+.lost-save button { flex: none }
+
 .help { width: 40rem; max-width: calc(100vw - 2rem) }
 .help h2 { outline: none; font-size: 1.5rem }
 .help h3 { font-size: 1.1rem }

@@ -35,6 +35,7 @@ view Page() {
     </div>
   </header>
   <main>
+    if game.is_loss_shown { <LostSave/> }
     <tabs.Panel id="screens" class="screen">
       match navigation.screen {
         :dinner => <Dining/>
@@ -57,4 +58,19 @@ view Page() {
     none => {}
   }
   <tooltips.Tooltips/>
+}
+
+view LostSave() {
+  <div class="alert warning lost-save unprinted" role="alert">
+    <span>"Your saved family couldn't be read, so this is a new one."</span>
+    <button
+      class="small"
+      on.click={
+        game.dismiss_loss()
+        Window.focus("onward")
+      }
+    >
+      "Dismiss"
+    </button>
+  </div>
 }

@@ -34,9 +34,30 @@ pub live year = @history.year()
 pub live draft = @store.value.draft.fitted(@history.family, @year)
 pub live seated = guests.seat(@history.family, @draft, @year)
 
+// A tab that already has the family open keeps it, even if the save becomes unreadable.
+live is_save_lost = @store.is_unreadable and @store.found is none
+
+// Saving the new family hides that the old one was lost, so the notice is kept apart from the save.
+live notice = storage.slot("family.lost", false)
+pub live is_loss_shown = @is_save_lost or (@notice.value and @plans.is_empty())
+
+fn keep_notice(is_shown: Bool) {
+  if @notice.value != is_shown { @notice.set(is_shown) }
+}
+
+pub fn dismiss_loss() {
+  // This saves the table as it's laid, or a reload would find the unreadable save and say so again.
+  if @is_save_lost {
+    revise(_ => {})
+  }
+
+  keep_notice(false)
+}
+
 fn revise(change: fn(edit Plan)) {
   var revised = copy @draft
   change(edit revised)
+  keep_notice(@is_loss_shown)
   @store.change(saved => saved.draft = copy revised)
 }
 
@@ -83,12 +104,14 @@ pub fn take_back() {
 }
 
 pub fn start_over(new_surname: Str) {
+  keep_notice(@is_loss_shown)
   @store.set(Saved { surname: new_surname, seed: u32(Random.below(1_000_000_000)) })
   @phase = :planning
 }
 
 // Plans are dropped if another tab has moved the game on since they were made.
 fn record(new_plans: [Plan]) {
+  keep_notice(false)
   (family_seed, served) = (@seed, @plans.size)
   @store.change(saved => {
     if saved.seed == family_seed and saved.plans.size == served and new_plans.last() is some(last) {

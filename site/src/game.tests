@@ -1,4 +1,5 @@
 import test_tabs { BrowserTab, css, open_tab }
+import ./visits { open_game, piano_years }
 
 with test_tabs
 
@@ -29,7 +30,6 @@ table Damage  | text: Str {
 }
 
 type Step = damage(Damage) | restore | reload | plan | new_family | dismiss | serve | take_back
-type Steps = List<Step> where it.size <= 12
 
 fn Step.play(self, tab: BrowserTab) {
   match self {
@@ -43,24 +43,35 @@ fn Step.play(self, tab: BrowserTab) {
       tab.click("Lay the table")
     }
     :dismiss => if tab.is_visible(message) { tab.click("Dismiss") }
-    :serve | :take_back => {
+    :serve => {
+      tab.click("Serve dinner")
+      expect not tab.is_visible(message)
+      tab.reload()
+    }
+    :take_back => {
       tab.click("Serve dinner")
       tab.click("Skip to the photograph")
-      tab.click(
-        if self == :serve { css("#onward") } else { css("button", text: "Try this year again") }
-      )
+      tab.click("Try this year again")
     }
   }
 }
 
 fn eldest(tab: BrowserTab) -> Text { tab.texts(css("select[aria-label='Wash up'] option"))[1] }
 
-// The steps are taken in one tab, while another looks on.
+// Each further text that can't be read gets a number.
+const places_kept: List<Text> =
+  ["family", "family.unread"] + List.filled_by(5, i => "family.unread.{i + 2}")
+
+// The steps are taken in one tab, while another looks on. Damage is found on the next visit.
 fn check_steps(steps: [Step]) {
   (tab, other) = (open_tab("/"), open_tab("/"))
   var is_owed = false, lost: Text? = none
   for step in steps {
     step.play(tab)
+    if step is :damage(_) {
+      for it in [tab, other] { it.reload() }
+    }
+
     match step {
       :damage(damage) => (is_owed, lost) = (true, damage.text)
       :restore => (is_owed, lost) = (false, none)
@@ -69,18 +80,58 @@ fn check_steps(steps: [Step]) {
     }
 
     expect tab.is_visible(message) == is_owed and other.is_visible(message) == is_owed
-    expect lost is none or ["family", "family.unread"].any(key => tab.stored(:local, key) == lost)
+    expect lost is none or places_kept.any(key => tab.stored(:local, key) == lost)
   }
 }
 
 test "the message outlasts anything but a dismissal or a dinner, and the old text is kept" {
+  set_time_limit(2m)
   check_steps([
-    :damage(each(Damage.all)), :reload, each(Step.plan, :new_family, :reload), :reload,
-    each(Step.dismiss, :take_back), :reload,
+    :damage(each(Damage.all)), :reload, :plan, :reload, :dismiss, :reload,
+    :damage(:not_json), :new_family, :reload, :serve,
+    :damage(:blank), :dismiss, :reload,
+    :damage(:cut_short), :plan, :restore, :new_family,
   ])
 }
+
+// Taking a dinner back needs Chromium, which is too slow for hundreds of runs, so it's tried below.
+type Steps = List<Step> where it.size <= 6 and not it.has(:take_back)
 
 test "whatever the player does, the message shows just while it's owed" (steps: Steps) {
   set_time_limit(2m)
   check_steps(steps)
+}
+
+test "taking a dinner back doesn't bring the message back, whatever came before" {
+  set_time_limit(2m)
+  before = each(Step.reload, :plan, :new_family, :dismiss, :restore, :serve)
+  check_steps([:damage(:not_json), before, :take_back, :reload])
+}
+
+test "the message goes even if the browser's storage is full" {
+  tab = open_tab("/")
+  tab.store(:local, "family", "not a family")
+  tab.set_storage_full(true)
+  tab.reload()
+  tab.type("Job for Gus", "piano")
+  expect tab.is_visible(message) and tab.value("Job for Gus") == "piano"
+  tab.click(css(each("#onward", ".lost-save button")))
+  expect not tab.is_visible(message) and tab.stored(:local, "family") == "not a family"
+}
+
+test "a tab that has the family open doesn't call it new when the save is damaged" {
+  tab = open_game(piano_years(2))
+  tab.store(:local, "family", "not a family")
+  expect tab.is_visible("The Marlowe family, 1966") and not tab.is_visible(message)
+  tab.type("Job for Gus", "quiz")
+  tab.reload()
+  expect tab.is_visible("The Marlowe family, 1966") and not tab.is_visible(message)
+}
+
+test "the focus goes to the main button when the message is dismissed" {
+  tab = open_tab("/")
+  tab.store(:local, "family", "not a family")
+  tab.reload()
+  tab.click("Dismiss")
+  expect tab.is_focused("Serve dinner")
 }
