@@ -138,7 +138,13 @@ fn crowning(now: Try, alike: [Try]) -> Text {
     "a child of {first.who.age}"
   }
 
-  beginning = "It began in {first.year}, when {child} {bit(first.who, first.deed).told}."
+  told = bit(first.who, first.deed).told
+  beginning = if told == bit(now.who, now.deed).told {
+    "It began the same way in {first.year}, with {child}."
+  } else {
+    "It began in {first.year}, when {child} {told}."
+  }
+
   "{beginning} Now {now.who.name} was the family's {role}."
 }
 

@@ -9,6 +9,7 @@ const mabel = 2
 const umar = 4
 const hugo = 5
 const gus = 6
+const sadie = 7
 
 fn story_of(id: Id, plans: [Plan]) -> List<Text> {
   chronicle = Chronicle(1, plans)
@@ -25,10 +26,15 @@ test "the captions trace how a shy child became the entertainer" {
     "It had started as a job, but now Gus's heart was in it. He took requests"
   )
   expect story[2].starts_with("Flushed with success, shy Gus got the whole chorus")
-  expect story[3].ends_with(
-    "It began in 1964, when a shy child of 7 played the piano. Now Gus was the family's entertainer."
-  )
+  expect story[3]
+    == "Gus played the piano. Priya, Umar, Cleo and 3 others applauded. It began the same way in 1964, with a shy child of 7. Now Gus was the family's entertainer."
   expect story[4].starts_with("Gus, the family's entertainer, took requests")
+}
+
+test "a crowning tells the first deed if that was a different one" {
+  expect story_of(sadie, List.filled(5, Plan {}))[1968 - 1964].ends_with(
+    "It began in 1964, when a child of 4 put on a puppet show with two socks. Now Sadie was the family's entertainer."
+  )
 }
 
 test "a caption says who was in the way, and what was given up" {

@@ -24,6 +24,7 @@ type Topic =
   | attention
   | aside
   | crowning
+  | crowning_the_same_way
   | as_holder
   | as_adult
   | handed_a_job
@@ -137,15 +138,23 @@ fn tellings(now: Sight, past: [Sight]) -> List<Passage> {
   var found = List<Passage>()
 
   if now.is_triumph {
+    is_same = alike.first()?.told == now.told
     ending = match alike.first() {
       none => "In a single evening, the family had found its {noun}."
       some(first) => {
         child = "{if first.is_shy() { "a shy child" } else { "a child" }} of {first.who.age}"
-        "It began in {first.year}, when {child} {first.told}. Now {name} was the family's {noun}."
+        how = if is_same {
+          "the same way in {first.year}, with {child}"
+        } else {
+          "in {first.year}, when {child} {first.told}"
+        }
+
+        "It began {how}. Now {name} was the family's {noun}."
       }
     }
 
-    return [Passage { topic: :crowning, text: "{name} {rest} {ending}" }]
+    topic: Topic = if is_same { :crowning_the_same_way } else { :crowning }
+    return [Passage { topic, text: "{name} {rest} {ending}" }]
   }
 
   if now.who.person.role == now.role {
@@ -314,7 +323,8 @@ fn check_album(game: Chronicle) -> Set<Topic> {
       // An empty caption has no lies either, so these say what can't be left out.
       expect needed.filter(it => not used.has(it)) == []
       expect used.count(it => leads.has(it.topic)) == min(1, own.size)
-      expect used.any(it => it.topic == :crowning) == own.any(it => it.is_triumph)
+      expect used.any(it => it.topic is :crowning | :crowning_the_same_way)
+        == own.any(it => it.is_triumph)
       expect (caption?.note == :triumph) == own.any(it => it.is_triumph)
       expect used.any(it => it.topic == :aside) == (Set.of(own.map(it => it.role)).size > 1)
       expect used.any(it => it.topic == :attention) == seen.any(it => it.givers.has(person.name))

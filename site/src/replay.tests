@@ -112,5 +112,5 @@ test "the pinned games have the same captions, for everyone and for each person"
     }
   }
 
-  expect fingerprint(lines) == "fca9160b704aed59"
+  expect fingerprint(lines) == "b8bea9e672b6cbcc"
 }
