@@ -18,6 +18,12 @@
 .film-1970 :global(.scene) { filter: brightness(.97) sepia(.2) saturate(1.1) }
 .film-1980 :global(.scene) { filter: saturate(1.15) }
 
+/* In a narrow window, the name cards in the picture are too small to read. */
+.names { display: none; margin: .5rem 0 0; color: var(--ink); font: .95rem / 1.35 var(--font-heading); text-align: center }
+@media (width < 600px) {
+  .names { display: block }
+}
+
 .year { display: block; color: var(--ink); font: italic 1.25rem / 2.1rem var(--font-heading); text-align: center }
 
 figcaption { display: grid; gap: .55rem; padding: 0 .4rem; color: inherit; font: 1.08rem / 1.4 var(--font-heading); text-align: start }

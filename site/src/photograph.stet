@@ -12,6 +12,7 @@ pub view Photograph(evening: Evening, captions: [Caption], focus: Id? = none, ..
   live year = evening.dinner.year
   live width = max(8, evening.dinner.guests.size) * seat_width + 110
   live names = wording.listed(evening.dinner.guests.map(guest => guest.person.name))
+  live label = "From left to right: {@names}"
 
   <figure class="photograph" data-year={@year} ...>
     <div class="print film-{@year / 10 * 10}">
@@ -19,8 +20,10 @@ pub view Photograph(evening: Evening, captions: [Caption], focus: Id? = none, ..
         tableau={tableau.portrait(evening)}
         focus={focus}
         viewBox="{-@width / 2} -214 {@width} 330"
-        aria-label="From left to right: {@names}"
+        aria-label={@label}
       />
+      // A screen reader already has this from the picture.
+      <p class="names" aria-hidden="true">{@label}</p>
       <span class="year">"{@year}"</span>
     </div>
     <figcaption>
