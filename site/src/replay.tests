@@ -1,5 +1,6 @@
 // Only the seed and the plans are saved, so a change that fails one of these tests rewrites
-// people's albums. Paste in a new answer only if that's what you mean to do.
+// people's albums. Better wording may change the captions' answers, but the people and the dinners
+// must stay the same.
 import codec
 import sha256
 import test_tabs { css, open_tab }
