@@ -1,4 +1,5 @@
-// The player's three decisions for a dinner: the seating, the jobs and who's asked for a story.
+// The player's decisions for a dinner: the seating, the jobs, who's asked for a story, and the
+// mentors.
 import json { Json }
 import ./family { Family, Id, Person, age_of_adulthood }
 import ./roles { Job }
@@ -7,12 +8,29 @@ import ./roles { Job }
 pub const age_of_staying_up = 5
 pub const age_of_chores = 8
 
-pub data Plan { seating: List<Id> = [], jobs: Map<Id, Job> = Map(), teller: Id? = none }
+// `mentors` has each pupil's mentor.
+pub data Plan {
+  seating: List<Id> = [],
+  jobs: Map<Id, Job> = Map(),
+  teller: Id? = none,
+  mentors: Map<Id, Id> = Map(),
+}
+
 pub Plan is Json
 
 pub fn can_do(job: Job, age: Int, family: Family) -> Bool {
   role = job.role else return age >= age_of_chores
   family.roles.has(role) and age_of_staying_up <= age < age_of_adulthood
+}
+
+pub fn can_be_pupil(person: Person, year: Int) -> Bool {
+  person.is_here()
+    and person.role is none
+    and age_of_staying_up <= person.age_in(year) < age_of_adulthood
+}
+
+pub fn can_be_mentor(person: Person, year: Int) -> Bool {
+  person.is_here() and person.role is not none and person.age_in(year) >= age_of_adulthood
 }
 
 pub fn Plan.worker(self, job: Job) -> Id? {
@@ -36,6 +54,17 @@ pub fn Plan.cancel(edit self, job: Job) { @jobs.retain((_, theirs) => theirs != 
 
 pub fn Plan.excuse(edit self, id: Id) { @jobs.retain((other, _) => other != id) }
 
+// Gives a pupil a mentor in place of their own, and takes that mentor from whoever had them.
+pub fn Plan.pair(edit self, pupil: Id, mentor: Id) {
+  claim every other, theirs in @mentors { (theirs == mentor) == (other == pupil) }
+  claim @mentors.has(pupil)
+
+  @mentors.retain((_, theirs) => theirs != mentor)
+  @mentors[pupil] = mentor
+}
+
+pub fn Plan.unpair(edit self, pupil: Id) { @mentors.retain((other, _) => other != pupil) }
+
 // Makes any plan fit the family as it is this year, changing as little as it can. That carries last
 // year's plan forward, and also repairs one that was damaged in storage.
 pub fn Plan.fitted(self, family: Family, year: Int) -> Plan {
@@ -45,6 +74,15 @@ pub fn Plan.fitted(self, family: Family, year: Int) -> Plan {
 
   claim if result.teller is some(id) {
     id < family.people.size and @teller == id and year - family.people[id].born >= 5
+  }
+
+  claim every pupil, mentor in result.mentors {
+    @mentors.get(pupil) == mentor and is_fit_pair(family, year, pupil, mentor)
+  }
+
+  // No mentor has two pupils.
+  claim every a, first in result.mentors {
+    every b, second in result.mentors { a == b or first != second }
   }
 
   var fitted = Plan {}
@@ -62,6 +100,10 @@ pub fn Plan.fitted(self, family: Family, year: Int) -> Plan {
     }
 
     if @teller == person.id and age >= age_of_staying_up { fitted.teller = person.id }
+
+    if @mentors.get(person.id) is some(id) and family.people.get(id) is some(mentor) {
+      if can_be_pupil(person, year) and can_be_mentor(mentor, year) { fitted.pair(person.id, id) }
+    }
   }
 
   fitted
@@ -70,6 +112,18 @@ pub fn Plan.fitted(self, family: Family, year: Int) -> Plan {
 // A chore can be done from the age of 8, and any other job from 5 to 17.
 pub spec fn suits(job: Job, age: Int) -> Bool {
   if job.role is none { age >= 8 } else { 5 <= age <= 17 }
+}
+
+// A pupil is a child of 5 to 17 without a role, and a mentor is a grown-up with one.
+pub spec fn is_fit_pair(family: Family, year: Int, pupil: Id, mentor: Id) -> Bool {
+  child = family.people.get(pupil) else return false
+  elder = family.people.get(mentor) else return false
+  child.parting is none
+    and child.role is none
+    and 5 <= year - child.born <= 17
+    and elder.parting is none
+    and elder.role is not none
+    and year - elder.born >= 18
 }
 
 // A newcomer sits beside a partner or a parent.

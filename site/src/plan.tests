@@ -4,6 +4,7 @@ import ./founding { first_year }
 import ./guests
 
 const grandmother = 0
+const father = 3
 const uncle = 4
 const eldest = 5
 const middle = 6
@@ -50,6 +51,7 @@ test "any plan is fitted to seat everyone once, and is then seated in that order
   fitted = plan.fitted(founders(), first_year)
   expect fitted.seating.sorted() == [0, 1, 2, 3, 4, 5, 6, 7]
   expect Set.of(fitted.jobs.values()).size == fitted.jobs.size
+  expect Set.of(fitted.mentors.values()).size == fitted.mentors.size
   expect fitted.fitted(founders(), first_year) == fitted
   expect guests.seat(founders(), fitted, first_year).map(guest => guest.person.id) == fitted.seating
 }
@@ -76,4 +78,54 @@ test "dinner is served with the seats, jobs and story of the fitted plan" (plan:
   seated = Chronicle(1, [plan]).evenings[0].dinner.guests
   expect seated.map(guest => (guest.person.id, guest.job, guest.is_teller))
     == fitted.seating.map(id => (id, fitted.jobs.get(id), fitted.teller == id))
+}
+
+test "a pupil has one mentor, and a mentor has one pupil" {
+  var plan = Plan {}
+  plan.pair(middle, uncle)
+  plan.pair(eldest, uncle)
+  expect plan.mentors.keys() == [eldest]
+  plan.pair(middle, grandmother)
+  plan.pair(eldest, father)
+  expect plan.mentors.values().sorted() == [grandmother, father]
+  plan.unpair(middle)
+  expect plan.mentors.keys() == [eldest] and plan.mentors.get(eldest) == father
+}
+
+test "a child can have a mentor from 5 to 17" {
+  age = each(4, 5, 17, 18)
+  var plan = Plan {}
+  plan.pair(youngest, uncle)
+  expect plan.fitted(founders(), first_year - 4 + age).mentors.has(youngest) == (5 <= age <= 17)
+}
+
+test "a pair ends when either of them leaves, or the pupil wins any role" {
+  var plan = Plan {}, family = founders()
+  plan.pair(eldest, uncle)
+  expect plan.fitted(family, first_year).mentors == plan.mentors
+
+  match each(0..3) {
+    0 => family.part_with(uncle, :moved_away)
+    1 => family.part_with(eldest, :moved_away)
+    else => _ = family.grant(eldest, :entertainer)
+  }
+
+  expect plan.fitted(family, first_year).mentors.is_empty()
+}
+
+test "a mentor is a grown-up with a role" {
+  var plan = Plan {}, family = founders()
+  plan.pair(middle, eldest)
+  expect plan.fitted(family, first_year + 8).mentors.is_empty()
+  family.grant(eldest, :entertainer)
+  expect plan.fitted(family, first_year + 7).mentors.is_empty()
+  expect plan.fitted(family, first_year + 8).mentors == plan.mentors
+}
+
+test "damaged pairs are repaired" {
+  var plan = Plan {}
+  plan.mentors[eldest] = each(uncle, eldest, 99)
+  plan.mentors[middle] = uncle
+  plan.mentors[99] = father
+  expect plan.fitted(founders(), first_year).mentors.keys() == [middle]
 }
