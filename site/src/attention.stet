@@ -1,6 +1,6 @@
 // How the adults spend their attention.
 import ./guests { Guest, Seat }
-import ./turns { Cue, Turn }
+import ./turns { Cue, Turn, is_fair }
 
 pub const tokens_per_adult = 3
 
@@ -53,15 +53,21 @@ fn interest(guests: [Guest], seat: Seat, turn: Turn) -> Int {
 }
 
 // Picks the turns that one adult's tokens go to. Each token goes to the most interesting turn, and
-// a turn grows less interesting with each token that it gets.
+// a turn grows less interesting with each token that it gets. A mentor's first token goes to the
+// first turn that they coach.
 fn favorites(guests: [Guest], seat: Seat, turns: [Turn]) -> List<Size> {
+  proved require every turn in turns { is_fair(guests, turn) }
   claim result.size
     == if turns.any(turn => notices(guests, seat, turn)) { tokens_per_adult } else { 0 }
   claim every at in result { at < turns.size and notices(guests, seat, turns[at]) }
+  claim every at in 0..turns.size {
+    if is_first_coached(turns, at, seat) { result.first() == at }
+  }
 
   var chosen = List<Size>()
   first = turns.find_where(turn => notices(guests, seat, turn)) else return chosen
-  for _ in 0..tokens_per_adult {
+  if turns.find_where(turn => turn.coached_by == seat) is some(at) { chosen.push(at) }
+  for _ in chosen.size..tokens_per_adult {
     var best = first, highest = 0
     for at, turn in turns {
       if not notices(guests, seat, turn) { continue }
@@ -77,6 +83,7 @@ fn favorites(guests: [Guest], seat: Seat, turns: [Turn]) -> List<Size> {
 
 // An adult who notices anything gives exactly three tokens, and nobody else gives any.
 pub fn share(guests: [Guest], turns: [Turn]) -> List<Gift> {
+  proved require every turn in turns { is_fair(guests, turn) }
   claim every seat in 0..guests.size {
     result.count(gift => gift.from == seat)
       == if has_reason_to_give(guests, seat, turns) { 3 } else { 0 }
@@ -87,6 +94,8 @@ pub fn share(guests: [Guest], turns: [Turn]) -> List<Gift> {
       and gift.turn < turns.size
       and notices(guests, gift.from, turns[gift.turn])
   }
+
+  claim every seat in 0..guests.size { rewards_coaching(turns, result, seat) }
 
   var gifts = List<Gift>()
   for seat, guest in guests {
@@ -100,4 +109,18 @@ pub fn share(guests: [Guest], turns: [Turn]) -> List<Gift> {
 
 pub spec fn has_reason_to_give(guests: [Guest], seat: Seat, turns: [Turn]) -> Bool {
   guests[seat].age >= 18 and turns.any(turn => notices(guests, seat, turn))
+}
+
+// The first turn that this guest coaches gets one of their tokens.
+pub spec fn rewards_coaching(turns: [Turn], gifts: [Gift], seat: Seat) -> Bool {
+  every at in 0..turns.size {
+    if is_first_coached(turns, at, seat) {
+      any gift in gifts { gift.from == seat and gift.turn == at }
+    }
+  }
+}
+
+spec fn is_first_coached(turns: [Turn], at: Int, seat: Seat) -> Bool {
+  turn = turns.get(at) else return false
+  turn.coached_by == seat and every earlier in 0..at { turns[earlier].coached_by != seat }
 }

@@ -47,3 +47,35 @@ test "a job adds a turn, unless it's what the child meant to try anyway" {
   expect turns_of([Guest { ..tom, job: :debate }]).map(turn => turn.cue) == [:job]
   expect turns_of([Guest { ..tom, job: :custard }]).is_empty()
 }
+
+test "a mentor's first token goes to the pupil, and counts as one that they'd picked" {
+  ray = adult(1, "Ray", role: :joker, soft_spot: :helper)
+  tom = Guest { ..child(0, "Tom", :joker), mentor: 1 }
+  (ida, eve) = (child(2, "Ida", :helper), child(3, "Eve", :rebel))
+  expect winnings([tom, ray]) == [3, 0]
+  expect winnings([tom, ray, ida]) == [1, 0, 2]
+
+  // Having had a token, Tom's turn is less interesting than either of Eve's.
+  expect winnings([tom, adult(1, "Ray", role: :joker), Guest { ..eve, is_teller: true }])
+    == [1, 0, 2]
+}
+
+test "a coached turn isn't upstaged by a child who's further along" {
+  tom = Guest { ..child(0, "Tom", :joker), mentor: 1 }
+  expect turns_of([tom, adult(1, "Ray", role: :joker), child(2, "Ida", :joker, won: 9)])
+      .map(turn => (turn.seat, turn.upstaged_by))
+    == [(2, 1), (0, none)]
+}
+
+test "the two ends of the table aren't side by side" {
+  tom = Guest { ..child(0, "Tom", :joker), mentor: 1 }
+  expect winnings([tom, adult(2, "Gran"), adult(1, "Ray", role: :joker)]) == [0, 0, 3]
+}
+
+test "each of two mentors gives the first token to their own pupil" {
+  tom = Guest { ..child(0, "Tom", :joker), mentor: 1 }
+  ida = Guest { ..child(3, "Ida", :rebel), mentor: 2 }
+  diners: List<Guest> = [tom, adult(1, "Ray", role: :joker), adult(2, "Gran", role: :rebel), ida]
+  gifts = share(diners, turns_of(diners))
+  expect [1, 2].map(seat => gifts.first_where(gift => gift.from == seat)?.turn) == [0, 1]
+}

@@ -6,7 +6,7 @@ import ./dinner { Dinner, is_deserved, roles_follow, tries_at }
 import ./family { Family, Id, Person, age_of_adulthood, is_same_person }
 import ./founding { first_year }
 import ./guests { Guest }
-import ./plan { Plan, suits }
+import ./plan { Plan, is_fit_pair, suits }
 import ./years { News, exposures, last_year }
 
 // A dinner, the news that came before it, and the positions of the turns that won someone a role.
@@ -107,6 +107,16 @@ pub fn Chronicle.serve(edit self, plan: Plan) {
   claim if @evenings.get(old @evenings.size) is some(evening) {
     guests.is_seated_from(evening.dinner.guests, old @family, 1964 + old @evenings.size)
       and every guest in evening.dinner.guests { has_fair_duties(guest, plan) }
+  }
+
+  // Nobody has a mentor unless the plan paired them, and they may be a pair.
+  claim if @evenings.get(old @evenings.size) is some(evening) {
+    every guest in evening.dinner.guests {
+      if guest.mentor is some(mentor) {
+        plan.mentors.get(guest.person.id) == mentor
+          and is_fit_pair(old @family, 1964 + old @evenings.size, guest.person.id, mentor)
+      }
+    }
   }
 
   // It's filed with the news that came before it, and roles change only by its triumphs.

@@ -27,6 +27,9 @@ pub type Dinner {
   claim every gift in @gifts { gift.from < @guests.size and gift.turn < @turns.size }
   claim every turn in @turns { turns.is_fair(@guests, turn) }
   claim every seat in 0..@guests.size { turns.gets_a_try(@guests, seat, @turns) }
+  // A mentor takes no turn in a course that they coach in, and gives their first such turn a token.
+  claim every turn in @turns { not turns.is_coaching(@turns, turn.seat, turn.course) }
+  claim every seat in 0..@guests.size { attention.rewards_coaching(@turns, @gifts, seat) }
   // A token comes from someone else who's in the room, and never goes to an upstaged turn.
   claim every gift in @gifts {
     turn = @turns[gift.turn]

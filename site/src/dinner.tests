@@ -1,5 +1,5 @@
 import ./roles { Course, Role }
-import ./sample { adult, child, is_in_room, played_busily }
+import ./sample { adult, child, is_in_room, played_busily, played_either_way, played_with_mentors }
 import ./turns { Cue }
 
 // Serves dinner to these guests, and returns the family as it is afterward.
@@ -83,6 +83,28 @@ fn model_turns(guest: Guest) -> List<(Course, Role, Cue)> {
   found.filter(it => is_in_room(guest, it.0))
 }
 
+// The seat of whoever coaches a turn in this role and course.
+fn model_coach(diners: [Guest], seat: Seat, role: Role, course: Course) -> Int? {
+  [seat - 1, seat + 1].first_where(beside => {
+    mentor = diners.get(beside) else return false
+    diners[seat].mentor == mentor.person.id
+      and mentor.person.role == role
+      and is_in_room(mentor, course)
+  })
+}
+
+// The courses during which someone coaches a turn.
+fn model_coaching(diners: [Guest], mentor: Seat) -> List<Course> {
+  var courses = List<Course>()
+  for seat, guest in diners {
+    for (course, role, _) in model_turns(guest) {
+      if model_coach(diners, seat, role, course) == mentor { courses.push(course) }
+    }
+  }
+
+  courses
+}
+
 // A turn carries three chairs each way, a shy child's only one, and a job or a story to every seat.
 fn reaches(dinner: Dinner, turn: Turn, seat: Seat) -> Bool {
   performer = dinner.guests[turn.seat]
@@ -94,7 +116,7 @@ fn reaches(dinner: Dinner, turn: Turn, seat: Seat) -> Bool {
 }
 
 test "in whole games, everyone takes their turns, and the adults in earshot give their tokens" {
-  for evening in played_busily(u32(each(0..12))).evenings {
+  for evening in played_either_way(each(0..24)).evenings {
     dinner = evening.dinner
     courses = dinner.turns.map(turn => Int(turn.course))
     expect courses == courses.sorted()
@@ -102,12 +124,35 @@ test "in whole games, everyone takes their turns, and the adults in earshot give
 
     for seat, guest in dinner.guests {
       taken = dinner.turns.filter(turn => turn.seat == seat).map(it => (it.course, it.role, it.cue))
-      expect taken == model_turns(guest)
+      coaching = model_coaching(dinner.guests, seat)
+      expect taken == model_turns(guest).filter(it => not coaching.has(it.0))
 
       is_listening = guest.age >= 18 and dinner.turns.any(turn => reaches(dinner, turn, seat))
       expect dinner.gifts.count(gift => gift.from == seat) == if is_listening { 3 } else { 0 }
     }
   }
+}
+
+test "in whole games, a mentor shields their pupil's turns alone, and rewards the first" {
+  var coached = 0
+  for evening in played_with_mentors(u32(each(0..12))).evenings {
+    dinner = evening.dinner
+    for turn in dinner.turns {
+      coach = model_coach(dinner.guests, turn.seat, turn.role, turn.course)
+      expect turn.coached_by.map(seat => Int(seat)) == coach
+      holder = dinner.guests.find_where(it => it.person.role == turn.role)
+      if coach is some(mentor) {
+        coached += 1
+        expect turn.upstaged_by is none
+        expect dinner.gifts.first_where(gift => gift.from == mentor)?.turn
+          == dinner.turns.find_where(it => it.coached_by == turn.coached_by)
+      } else if holder is some(seat) and seat != turn.seat {
+        expect (turn.upstaged_by == seat) == is_in_room(dinner.guests[seat], turn.course)
+      }
+    }
+  }
+
+  expect coached > 0
 }
 
 test "in whole games, a child wins a role with the first turn that earns it, and keeps it" {

@@ -1,6 +1,6 @@
 // The family as it sits down to one dinner, and where each of them is during each course.
 import ./choice
-import ./family { Family, Person, age_of_adulthood, age_of_first_turn }
+import ./family { Family, Id, Person, age_of_adulthood, age_of_first_turn }
 import ./plan { Plan, age_of_staying_up }
 import ./roles { Course, Job, Role }
 
@@ -16,6 +16,7 @@ pub data Guest {
   intent: Role?,
   job: Job? = none,
   is_teller: Bool = false,
+  mentor: Id? = none,
 }
 
 pub fn Guest.is_adult(self) -> Bool { @age >= age_of_adulthood }
@@ -64,6 +65,7 @@ pub fn seat(family: Family, plan: Plan, year: Int) -> List<Guest> {
   claim every guest in result {
     guest.job == plan.jobs.get(guest.person.id)
       and guest.is_teller == (plan.teller == guest.person.id)
+      and guest.mentor == plan.mentors.get(guest.person.id)
   }
 
   var guests = List<Guest>()
@@ -104,6 +106,7 @@ fn arrive(person: Person, roles: [Role], plan: Plan, year: Int) -> Guest {
     intent: person.role,
     job: plan.jobs.get(person.id),
     is_teller: plan.teller == person.id,
+    mentor: plan.mentors.get(person.id),
   }
 
   if guest.is_child() {

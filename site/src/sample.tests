@@ -7,7 +7,7 @@ import ./family { Family, Id, Person }
 import ./founding
 import ./guests { Guest }
 import ./looks { pick }
-import ./plan { Plan }
+import ./plan { Plan, can_be_mentor, can_be_pupil }
 import ./roles { Course, Job, Role }
 
 fn person(id: Id, name: Str, age: Int) -> Person {
@@ -71,6 +71,48 @@ pub fn played_busily(seed: u32) -> Chronicle {
   }
 
   chronicle
+}
+
+// A busy plan that mostly keeps last year's pairs, seats them together, and gives each pupil the job
+// for their mentor's role.
+fn mentoring_plan(edit rng: random.Rng, family: Family, year: Int, last: Plan) -> Plan {
+  var plan = Plan { ..busy_plan(edit rng, family, year), mentors: last.mentors }
+  mentors = family.people.filter(person => can_be_mentor(person, year))
+  for pupil in family.people.filter(person => can_be_pupil(person, year)) {
+    if rng.below(12) == 0 { plan.unpair(pupil.id) }
+    if not plan.mentors.has(pupil.id) and rng.choice(mentors.map(it => it.id)) is some(mentor) {
+      if rng.below(6) == 0 or not plan.mentors.values().has(mentor) { plan.pair(pupil.id, mentor) }
+    }
+  }
+
+  plan = plan.fitted(family, year)
+  for pupil, mentor in copy plan.mentors {
+    if rng.below(8) > 0 {
+      plan.seating.retain(id => id != pupil)
+      seat = plan.seating.find(mentor) else panic("a mentor has a seat")
+      plan.seating.insert(seat + rng.below(2), pupil)
+    }
+
+    job = Job.all.first_where(it => it.role == family.people[mentor].role)
+    if rng.below(3) > 0 { plan.assign(pupil, job else panic("every role has a job")) }
+  }
+
+  plan
+}
+
+pub fn played_with_mentors(seed: u32) -> Chronicle {
+  var chronicle = Chronicle(seed), rng = random.new(seed), plan = Plan {}
+  while not chronicle.is_finished() {
+    plan = mentoring_plan(edit rng, chronicle.family, chronicle.year(), plan)
+    chronicle.serve(plan)
+  }
+
+  chronicle
+}
+
+// Twelve games without mentors, and then twelve with them.
+pub fn played_either_way(number: Int) -> Chronicle {
+  if number < 12 { played_busily(u32(number)) } else { played_with_mentors(u32(number - 12)) }
 }
 
 // This is worked out afresh from the job and the age, so as not to share a slip with `Guest.place`.

@@ -1,4 +1,5 @@
-// The bids for attention that are made during a dinner, and which of them are upstaged.
+// The bids for attention that are made during a dinner, and which of them are coached or
+// upstaged.
 import ./family { total_won }
 import ./guests { Guest, Seat }
 import ./roles { Course, Role }
@@ -6,12 +7,20 @@ import ./roles { Course, Role }
 // What prompted a turn.
 pub type Cue = own_idea | job | story
 
-pub data Turn { seat: Seat, role: Role, course: Course, cue: Cue, upstaged_by: Seat? = none }
+pub data Turn {
+  seat: Seat,
+  role: Role,
+  course: Course,
+  cue: Cue,
+  upstaged_by: Seat? = none,
+  coached_by: Seat? = none,
+}
 
 // The evening's turns, in the order in which they're taken.
 pub fn turns_of(guests: [Guest]) -> List<Turn> {
   claim every turn in result { is_fair(guests, turn) }
   claim every seat in 0..guests.size { gets_a_try(guests, seat, result) }
+  claim every turn in result { not is_coaching(result, turn.seat, turn.course) }
 
   var turns = List<Turn>()
   for seat, guest in guests {
@@ -24,13 +33,53 @@ pub fn turns_of(guests: [Guest]) -> List<Turn> {
       }
 
       if guest.is_at_table(bid.course) {
-        turns.push(Turn { ..bid, upstaged_by: rival(guests, seat, bid.role, bid.course) })
+        turns.push(taken(guests, bid))
       }
     }
   }
 
-  turns.sort_by(turn => (Int(turn.course), Int(turn.role), turn.upstaged_by is none))
   turns
+    .filter(turn => not is_coaching(turns, turn.seat, turn.course))
+    .sorted_by(turn => (Int(turn.course), Int(turn.role), turn.upstaged_by is none))
+}
+
+// Nobody upstages a coached turn.
+fn taken(guests: [Guest], bid: Turn) -> Turn {
+  require bid.seat < guests.size
+
+  coached_by = coach(guests, bid.seat, bid.role, bid.course)
+  upstaged_by = if coached_by is none { rival(guests, bid.seat, bid.role, bid.course) } else { none }
+  Turn { ..bid, coached_by, upstaged_by }
+}
+
+pub fn is_coaching(turns: [Turn], seat: Seat, course: Course) -> Bool {
+  claim result == any turn in turns { turn.coached_by == seat and turn.course == course }
+
+  turns.any(turn => turn.coached_by == seat and turn.course == course)
+}
+
+fn coach(guests: [Guest], seat: Seat, role: Role, course: Course) -> Seat? {
+  require seat < guests.size
+
+  pupil = guests[seat]
+  if pupil.mentor is none or not pupil.is_child() { return none }
+  for at, other in guests {
+    is_mentor = pupil.mentor == other.person.id and other.is_adult() and other.person.role == role
+    if is_mentor and (at - seat).abs() == 1 and other.is_at_table(course) { return at }
+  }
+
+  none
+}
+
+// It's a pupil's turn in their mentor's role, and that mentor is in the room, in the next seat.
+pub spec fn is_coached_from(guests: [Guest], turn: Turn, seat: Seat) -> Bool {
+  pupil = guests.get(turn.seat) else return false
+  mentor = guests.get(seat) else return false
+  pupil.mentor == mentor.person.id
+    and 3 <= pupil.age < 18 <= mentor.age
+    and mentor.person.role == turn.role
+    and (seat == turn.seat - 1 or seat == turn.seat + 1)
+    and mentor.is_at_table(turn.course)
 }
 
 pub spec fn is_fair(guests: [Guest], turn: Turn) -> Bool {
@@ -41,7 +90,11 @@ pub spec fn is_fair(guests: [Guest], turn: Turn) -> Bool {
     and (turn.cue == :job
       or guests[turn.seat].intent is none
       or guests[turn.seat].intent == turn.role)
-    and if turn.upstaged_by is some(other) {
+    and (turn.coached_by is not none
+      or every seat in 0..guests.size { not is_coached_from(guests, turn, seat) })
+    and if turn.coached_by is some(mentor) {
+      is_coached_from(guests, turn, mentor) and turn.upstaged_by is none
+    } else if turn.upstaged_by is some(other) {
       other < guests.size
         and other != turn.seat
         and guests[other].is_at_table(turn.course)
@@ -61,11 +114,13 @@ spec fn is_prompted(guest: Guest, turn: Turn) -> Bool {
   }
 }
 
-// Whoever means to play a role does, whatever job they have, unless they're out of the room for it.
+// Whoever means to play a role does, whatever job they have, unless they're out of the room for it
+// or are coaching then.
 pub spec fn gets_a_try(guests: [Guest], seat: Seat, turns: [Turn]) -> Bool {
   guest = guests.get(seat) else return false
   if guest.intent is some(role) and guest.is_at_table(role.course) {
-    any turn in turns { turn.seat == seat and turn.role == role }
+    (any turn in turns { turn.seat == seat and turn.role == role })
+      or any turn in turns { turn.coached_by == seat and turn.course == role.course }
   }
 }
 

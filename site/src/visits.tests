@@ -39,3 +39,10 @@ pub fn piano_years(count: Size) -> List<Plan> {
   plan.assign(6, :piano)
   List.filled(count, plan)
 }
+
+// In the first family, this makes Alfie Hugo's mentor, and swaps Hugo with Walt to be beside him.
+pub fn beside_alfie() -> Plan {
+  var plan = Plan { seating: [0, 4, 2, 7, 6, 3, 5, 1] }
+  plan.pair(5, 1)
+  plan
+}
