@@ -1,6 +1,7 @@
 import ./bulletin
 import ./roles { Role }
-import ./sample { played_carelessly }
+import ./sample { played_carelessly, played_with_mentors }
+import ./visits { quiz_years }
 
 test "a whole game keeps the table within bounds, and the names apart" {
   chronicle = played_carelessly(u32(each(0..40)))
@@ -70,6 +71,15 @@ test "coasting stops at the first year with a triumph or with news, and can be r
   expect Chronicle(seed, plans) == chronicle
 }
 
+test "coasting keeps a pair from year to year, and stops at a handing down" {
+  var chronicle = Chronicle(1), plan = quiz_years(1)[0]
+  while chronicle.family.holder(:scholar)?.name == "Walt" {
+    plan = chronicle.coast(plan).last() else panic("the role is never handed down")
+  }
+
+  expect chronicle.year() == 1969 and chronicle.family.holder(:scholar)?.name == "Hugo"
+}
+
 // A slow reading of the rule, from the dinners' own records and not from what the child remembers.
 fn model_appeal(before: [Evening], child: Person, role: Role) -> Int {
   var won = List<Int>()
@@ -87,7 +97,8 @@ fn model_appeal(before: [Evening], child: Person, role: Role) -> Int {
 }
 
 test "in whole games, each child tries what leanings and earlier tokens make most appealing" {
-  chronicle = played_carelessly(u32(each(0..6)))
+  seed = u32(each(0..6))
+  chronicle = if each(false, true) { played_with_mentors(seed) } else { played_carelessly(seed) }
   var known = Family().roles
   for past, evening in chronicle.evenings {
     for item in evening.news {

@@ -8,6 +8,9 @@ import ./turns { Turn }
 // A child grows into a role after winning this many tokens for it, over any number of dinners.
 pub const tokens_for_a_role = 18
 
+// A mentor can hand a role down at this lesson, or at any later one.
+pub const lessons_for_a_role = 5
+
 // The guests are as they were on sitting down.
 pub type Dinner {
   pub readonly year: Int,
@@ -66,8 +69,14 @@ pub fn Dinner.tokens_won(self, seat: Seat) -> Int {
   @gifts.count(gift => @turns[gift.turn].seat == seat)
 }
 
+// The mentor who gave this guest a lesson, if one did.
+fn Dinner.teacher(self, seat: Seat) -> Id? {
+  coached = try @turns.first_where(turn => turn.seat == seat and turn.coached_by is not none)
+  @guests[try coached.coached_by].person.id
+}
+
 // Adds the evening to each child's past, and gives roles to those who've grown into them. Returns
-// the positions of the turns that won a role.
+// the positions of the turns that won a role. A coached one won it from the mentor.
 pub fn Dinner.leave_mark(self, edit family: Family) -> List<Size> {
   claim family.roles == old family.roles and family.people.size == old family.people.size
   claim every id in 0..family.people.size {
@@ -86,6 +95,10 @@ pub fn Dinner.leave_mark(self, edit family: Family) -> List<Size> {
     if @mark_turn(at, edit family) { triumphs.push(at) }
   }
 
+  for seat, guest in @guests {
+    if @teacher(seat) is some(mentor) { family.record_lesson(guest.person.id, mentor) }
+  }
+
   triumphs
 }
 
@@ -99,8 +112,9 @@ fn Dinner.mark_turn(self, at: Size, edit family: Family) -> Bool {
 
   claim if result { is_deserved(self, at, family) }
   claim every id in 0..family.people.size {
-    family.people[id].role == (old family).people[id].role
-      or (result and id == @guests[@turns[at].seat].person.id)
+    (before, after) = ((old family).people[id], family.people[id])
+    after.lessons == before.lessons
+      and (keeps_role(before, after) or (result and is_changed_by(self, at, after)))
   }
 
   turn = @turns[at]
@@ -113,11 +127,15 @@ fn Dinner.mark_turn(self, at: Size, edit family: Family) -> Bool {
   // A role that's only ever played to order isn't the child's own.
   is_own_success = guest.intent == turn.role and tokens > 0
   is_earned = is_own_success and family.people[id].tokens_for(turn.role) >= tokens_for_a_role
-  is_earned and family.grant(id, turn.role)
+  if not is_earned { return false }
+
+  mentor = @guests[turn.coached_by else return family.grant(id, turn.role)]
+  guest.next_lesson(mentor) >= lessons_for_a_role
+    and family.hand_down(turn.role, mentor.person.id, id)
 }
 
-// The turn was a child's own choice, and won a token tonight and 18 in all. The child now has that
-// role.
+// The turn was a child's own choice, and won a token tonight and 18 in all. If it was coached, the
+// pair had had four lessons before. The child now has that role.
 pub spec fn is_deserved(dinner: Dinner, at: Size, family: Family) -> Bool {
   turn = dinner.turns.get(at) else return false
   guest = dinner.guests[turn.seat]
@@ -127,15 +145,33 @@ pub spec fn is_deserved(dinner: Dinner, at: Size, family: Family) -> Bool {
     and child.role == turn.role
     and dinner.gifts.count(gift => gift.turn == at) > 0
     and total_won(child, turn.role) >= 18
+    and if turn.coached_by is some(seat) {
+      guest.person.lessons.count(id => id == dinner.guests[seat].person.id) >= 4
+    }
 }
 
-// Nobody's role changes but by a triumph of their own.
+// Nobody's role changes but by a triumph of their own, or one that they coached.
 pub spec fn roles_follow(dinner: Dinner, triumphs: [Size], before: Family, after: Family) -> Bool {
   every id, person in after.people {
-    person.role == before.people.get(id)?.role or any at in triumphs {
-      at < dinner.turns.size and dinner.guests[dinner.turns[at].seat].person.id == id
-    }
+    id < before.people.size
+      and (keeps_role(before.people[id], person)
+        or any at in triumphs { is_changed_by(dinner, at, person) })
   }
+}
+
+spec fn keeps_role(before: Person, after: Person) -> Bool {
+  after.role == before.role and after.handed_down == before.handed_down
+}
+
+// The turn was this person's as a child, or else they coached it, and have handed its role down.
+spec fn is_changed_by(dinner: Dinner, at: Size, person: Person) -> Bool {
+  turn = dinner.turns.get(at) else return false
+  guest = dinner.guests[turn.seat]
+  (guest.person.id == person.id and guest.age < 18)
+    or (turn.coached_by is some(seat)
+      and dinner.guests[seat].person.id == person.id
+      and person.role is none
+      and person.handed_down == turn.role)
 }
 
 // Only a person's past and their role have changed, and the past only by these tries.

@@ -1,5 +1,5 @@
 import ./roles { Course, Role }
-import ./sample { adult, child, is_in_room, played_busily, played_either_way, played_with_mentors }
+import ./sample { adult, child, is_in_room, played_either_way, played_with_mentors }
 import ./turns { Cue }
 
 // Serves dinner to these guests, and returns the family as it is afterward.
@@ -61,6 +61,54 @@ test "a crown doesn't protect its wearer until the next dinner" {
   expect dine(diners).people[0].role == Role.entertainer
   expect Dinner(1964, diners).turns.map(turn => (turn.course, turn.upstaged_by))
     == [(:pudding, none), (:story, 2)]
+}
+
+// Tom has had this many lessons from Ray, the joker, who gives a coached turn all three tokens.
+fn pupil(lessons: Size, won: Size) -> Guest {
+  var tom = Guest { ..child(0, "Tom", :joker, won: won), mentor: 1 }
+  tom.person.lessons = List.filled(lessons, 1)
+  tom
+}
+
+fn roles_after(guests: List<Guest>) -> List<Role?> {
+  dine(guests).people.map(person => person.role)
+}
+
+test "a role is handed down with the eighteenth token, at the fifth lesson or later" {
+  (lessons, won) = (each(3, 4, 5), each(14, 15))
+  family = dine([pupil(lessons, won), adult(1, "Ray", role: :joker)])
+  is_handed_down = lessons >= 4 and won == 15
+  expect family.holder(:joker)?.name == if is_handed_down { "Tom" } else { "Ray" }
+  expect (family.people[1].role is none) == is_handed_down
+  expect family.people[1].handed_down == if is_handed_down { Role.joker } else { none }
+}
+
+test "only a coached turn that the pupil chose hands a role down" {
+  (tom, ray, gran) = (pupil(9, 50), adult(1, "Ray", role: :joker), adult(2, "Gran"))
+  kept: List<Role?> = [none, :joker, none]
+  expect roles_after([Guest { ..tom, intent: :rebel, job: :crackers }, ray, gran]) == kept
+  expect roles_after([gran, tom, Guest { ..ray, job: :basting }]) == kept
+  expect roles_after([tom, gran, ray]) == kept
+}
+
+test "another mentor's lessons don't count" {
+  var tom = pupil(3, 50)
+  tom.person.lessons.push(2)
+  expect roles_after([tom, adult(1, "Ray", role: :joker), adult(2, "Gran")])[1] == Role.joker
+}
+
+test "two coached turns are one lesson, and hand the role down once" {
+  ray = adult(1, "Ray", role: :joker)
+  family = dine([Guest { ..pupil(3, 50), is_teller: true }, ray])
+  expect family.people[0].lessons == [1, 1, 1, 1] and family.people[1].role == Role.joker
+  expect roles_after([Guest { ..pupil(4, 50), is_teller: true }, ray]) == [Role.joker, none]
+}
+
+test "a role that's handed down counts from the next dinner" {
+  ida = Guest { ..child(2, "Ida", :joker, won: 50), is_teller: true }
+  diners: List<Guest> = [pupil(4, 50), adult(1, "Ray", role: :joker), ida]
+  expect roles_after(diners) == [Role.joker, none, none]
+  expect Dinner(1964, diners).turns.last()?.upstaged_by == 1
 }
 
 // The rest of this file is a slow reading of "How to play" and README.md, tried on whole games.
@@ -156,8 +204,8 @@ test "in whole games, a mentor shields their pupil's turns alone, and rewards th
 }
 
 test "in whole games, a child wins a role with the first turn that earns it, and keeps it" {
-  chronicle = played_busily(u32(each(0..12)))
-  var totals = Map<(Id, Role), Int>(), held = Map<Id, Role>()
+  chronicle = played_either_way(each(0..24))
+  var totals = Map<(Id, Role), Int>(), held = Map<Id, Role>(), lessons = Map<(Id, Id), Set<Int>>()
   for guest in chronicle.evenings[0].dinner.guests {
     if guest.person.role is some(role) { held[guest.person.id] = role }
   }
@@ -173,7 +221,16 @@ test "in whole games, a child wins a role with the first turn that earns it, and
       (id, tokens) = (guest.person.id, dinner.gifts.count(gift => gift.turn == at))
       totals.get_or_insert((id, turn.role), 0) += tokens
       is_free = dinner.guests.all(other => held.get(other.person.id) != turn.role)
-      if is_free and guest.intent == turn.role and tokens > 0 and totals[(id, turn.role)] >= 18 {
+      var is_on_offer = false
+      if model_coach(dinner.guests, turn.seat, turn.role, turn.course) is not none
+          and guest.mentor is some(mentor) {
+        lessons.get_or_insert((id, mentor), Set()).add(dinner.year)
+        is_on_offer = lessons[(id, mentor)].size >= 5 and held.get(mentor) == turn.role
+      }
+
+      is_open = is_free or is_on_offer
+      if is_open and guest.intent == turn.role and tokens > 0 and totals[(id, turn.role)] >= 18 {
+        if is_on_offer { held.retain((other, _) => other != guest.mentor) }
         held[id] = turn.role
         triumphs.push(at)
       }

@@ -24,7 +24,10 @@ pub data Person {
   parents: List<Id> = [],
   partner: Id? = none,
   attempts: List<Attempt> = [],
+  // This has the mentor who gave each of their lessons.
+  lessons: List<Id> = [],
   role: Role? = none,
+  handed_down: Role? = none,
   parting: Parting? = none,
 }
 
@@ -46,6 +49,8 @@ pub fn Person.tokens_for(self, role: Role) -> Int {
 
   winnings(@attempts, role)
 }
+
+pub fn Person.lessons_from(self, mentor: Id) -> Int { @lessons.count(it => it == mentor) }
 
 // The role that won the most over these tries.
 pub fn best_role(attempts: [Attempt]) -> Role? {
@@ -146,6 +151,35 @@ pub fn Family.grant(edit self, id: Id, role: Role) -> ignorable Bool {
   if not @has_room_for(role) { return false }
   @people[id].role = role
   true
+}
+
+// Moves a role from a mentor to their pupil, if the mentor still holds it.
+pub fn Family.hand_down(edit self, role: Role, mentor: Id, pupil: Id) -> Bool {
+  require mentor < @people.size and pupil < @people.size and mentor != pupil
+  claim result == (old @people)[mentor].holds(role)
+  claim if result {
+    @people[pupil].role == role
+      and @people[mentor].role is none
+      and @people[mentor].handed_down == role
+  } else {
+    identical(self, old self)
+  }
+
+  claim every other in 0..@people.size {
+    other == mentor or other == pupil or identical(@people[other], (old @people)[other])
+  }
+
+  if not @people[mentor].holds(role) { return false }
+  @people[mentor].role = none
+  @people[mentor].handed_down = role
+  @people[pupil].role = role
+  true
+}
+
+pub fn Family.record_lesson(edit self, pupil: Id, mentor: Id) {
+  require pupil < @people.size
+
+  @people[pupil].lessons.push(mentor)
 }
 
 pub fn Family.record(edit self, id: Id, attempt: Attempt) {

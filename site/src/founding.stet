@@ -20,6 +20,7 @@ pub fn any_gender(edit rng: Rng) -> Gender { pick(edit rng, Gender.all) }
 // Someone from outside the family. Nobody shares a name, so a caption can't be misread.
 pub fn stranger(edit rng: Rng, family: Family, gender: Gender, born: Int) -> Person {
   claim result.born == born and result.attempts.is_empty() and result.parting is none
+  claim result.lessons.is_empty()
 
   names = if gender == :female { women } else { men }
   unused = names.filter(name => not family.people.any(person => person.name == name))
@@ -43,6 +44,7 @@ pub fn child_of(
   born: Int,
 ) -> Person {
   claim result.born == born and result.attempts.is_empty() and result.parting is none
+  claim result.lessons.is_empty()
 
   (first, second) = parents
   look = looks.inherited(edit rng, gender, family.people[first].look, family.people[second].look)
@@ -59,7 +61,7 @@ fn inborn_leanings(edit rng: Rng) -> Leanings {
 // Two grandparents, two parents, an uncle and three children. The uncle is always the joker, the
 // middle child is always shy, and nobody is the entertainer yet.
 pub fn found(edit rng: Rng) -> Family {
-  claim every person in result.people { person.attempts.is_empty() }
+  claim every person in result.people { person.attempts.is_empty() and person.lessons.is_empty() }
   claim result.people.size == 8 and result.roles.size == 7
 
   var family = Family()

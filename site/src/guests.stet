@@ -28,6 +28,9 @@ pub fn Guest.is_child(self) -> Bool { not @is_baby() and not @is_adult() }
 // Shyness wears off once a child has a role to play.
 pub fn Guest.is_shy(self) -> Bool { @person.is_shy and @person.role is none and @is_child() }
 
+// The number that a lesson from this mentor would have tonight.
+pub fn Guest.next_lesson(self, mentor: Guest) -> Int { @person.lessons_from(mentor.person.id) + 1 }
+
 pub fn Guest.place(self, course: Course) -> Place {
   spec is_working = @job is some(job) and job.role is none and job.course == course
   spec is_asleep = (course == :story and @age < 5) or (course == :pudding and @age < 3)

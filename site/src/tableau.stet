@@ -91,8 +91,13 @@ fn final_mood(dinner: Dinner, seat: Seat) -> Mood {
 // The role that someone holds once this many turns have been taken.
 fn crown(evening: Evening, seat: Seat, turns_taken: Size) -> Role? {
   turns = evening.dinner.turns
-  won = evening.triumphs.first_where(at => at < turns_taken and turns[at].seat == seat)
-  if won is some(at) { turns[at].role } else { evening.dinner.guests[seat].person.role }
+  for at in evening.triumphs {
+    if at >= turns_taken { continue }
+    if turns[at].seat == seat { return turns[at].role }
+    if turns[at].coached_by == seat { return none }
+  }
+
+  evening.dinner.guests[seat].person.role
 }
 
 fn unspent(guests: [Guest]) -> List<Token> {

@@ -1,7 +1,8 @@
-import ./sample { played_busily }
+import ./sample { played_busily, played_with_mentors }
 
 test "a portrait has each person's crown as it was after dinner, and every token that was given" {
-  chronicle = played_busily(u32(each(0..6)))
+  seed = u32(each(0..6))
+  chronicle = if each(false, true) { played_with_mentors(seed) } else { played_busily(seed) }
   for at, evening in chronicle.evenings {
     (dinner, picture) = (evening.dinner, portrait(evening))
     expect picture.poses.map(pose => pose.guest) == dinner.guests

@@ -46,3 +46,11 @@ pub fn beside_alfie() -> Plan {
   plan.pair(5, 1)
   plan
 }
+
+// In the first family, this makes Walt Hugo's mentor and gives Hugo the quiz, every year.
+pub fn quiz_years(count: Size) -> List<Plan> {
+  var plan = Plan {}
+  plan.pair(5, 3)
+  plan.assign(5, :quiz)
+  List.filled(count, plan)
+}

@@ -112,10 +112,12 @@ pub spec fn is_undisturbed(before: Family, after: Family) -> Bool {
       then = before.people[id]
       is_same_person(then, now)
         and now.attempts == then.attempts
+        and now.lessons == then.lessons
         and now.role == then.role
+        and now.handed_down == then.handed_down
         and (then.parting is none or now.parting == then.parting)
     } else {
-      now.attempts.is_empty() and now.role is none
+      now.attempts.is_empty() and now.lessons.is_empty() and now.role is none
     }
   }
 }
