@@ -3,7 +3,7 @@
 import ./family { Id, age_of_adulthood }
 import ./memory { Memory }
 import ./moments { Deed, Moment, Someone }
-import ./wording { bit, noun, reception, they }
+import ./wording { Side, bit, noun, reception, they }
 
 // The most notable come last.
 pub type Note = routine | effort | arrival | turning_point | triumph
@@ -29,6 +29,11 @@ pub fn caption(memory: Memory, year: Int) -> Caption? {
   // A caption leads with the turn that went best, and the child's own choice wins a tie.
   turns = tries(own)
     .sorted_by(it => (not it.deed.is_triumph, -it.deed.givers.size, not it.deed.is_chosen))
+
+  // A lesson follows the pupil's turns, unless that would take the last word from a crowning.
+  learned = lesson(own, :pupil)
+  is_crowned = turns.any(it => it.deed.is_triumph)
+  if is_crowned and learned is some(sentence) { sentences.push(sentence) }
   if turns.first() is some(best) {
     (lead, lead_note) = lead_sentence(best, earlier)
     sentences.push(lead)
@@ -38,7 +43,13 @@ pub fn caption(memory: Memory, year: Int) -> Caption? {
     }
   }
 
+  if not is_crowned and learned is some(sentence) { sentences.push(sentence) }
   if attention_paid(tonight, memory.owner) is some(sentence) { sentences.push(sentence) }
+  if teaching(tonight, memory.owner) is some((sentence, teaching_note)) {
+    sentences.push(sentence)
+    if Int(teaching_note) > Int(note) { note = teaching_note }
+  }
+
   sentences.append(own.filter_map(moment => absence(moment, sentences.is_empty())))
   if sentences.is_empty() { return none }
   Caption { subject: memory.owner, text: sentences.join(" "), note }
@@ -145,7 +156,28 @@ fn crowning(now: Try, alike: [Try]) -> Text {
     "It began in {first.year}, when {child} {told}."
   }
 
-  "{beginning} Now {now.who.name} was the family's {role}."
+  succession = now.deed.lesson.map(it => ", as {it.mentor.name} had been") else ""
+  "{beginning} Now {now.who.name} was the family's {role}{succession}."
+}
+
+// Tells of the first coached turn among these moments.
+fn lesson(moments: [Moment], side: Side) -> Text? {
+  for moment in moments {
+    if moment.what is :deed(deed) and deed.lesson is some(it) {
+      return wording.lesson_told(side, moment.who, deed.role, moment.course, it)
+    }
+  }
+
+  none
+}
+
+// The lesson that a mentor gave tonight, and the role if they handed it down.
+fn teaching(tonight: [Moment], owner: Id) -> (Text, Note)? {
+  coached = tonight.filter(it => it.what is :deed(deed) and deed.lesson?.mentor.id == owner)
+  told = try lesson(coached, :mentor)
+  won = tries(coached).first_where(it => it.deed.is_triumph) else return (told, :effort)
+  mentor = (try won.deed.lesson).mentor
+  ("{told} {wording.handing_down(mentor.name, won.deed.role, won.who.name)}", :turning_point)
 }
 
 fn aside(other: Try) -> Text {

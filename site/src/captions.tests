@@ -3,9 +3,11 @@ import ./guests { Guest }
 import ./moments
 import ./plan { Plan }
 import ./sample { is_in_room, played_carelessly }
-import ./visits { piano_years }
+import ./visits { beside_alfie, piano_years, quiz_years }
 
+const alfie = 1
 const mabel = 2
+const walt = 3
 const umar = 4
 const hugo = 5
 const gus = 6
@@ -73,6 +75,47 @@ test "the uncle's caption has the piano only if he wasn't washing up" {
   expect story_of(umar, [plan])[0]
     .ends_with("Umar spent the pudding course in the kitchen, washing up.")
   expect not story_of(gus, [plan])[0].contains("Umar")
+}
+
+test "a mentor who isn't beside the pupil changes nobody's caption" {
+  var plan = Plan {}
+  plan.pair(hugo, alfie)
+  id = each(0..8)
+  expect story_of(id, [plan]) == story_of(id, [Plan {}])
+}
+
+test "both captions tell of each lesson, and of the handing down" {
+  (pupil, mentor) = (story_of(hugo, quiz_years(6)), story_of(walt, quiz_years(6)))
+  expect pupil[0].ends_with(
+    "Hugo had his first lesson as the scholar during the soup, while Walt whispered the cues."
+  )
+  expect pupil[1].ends_with(
+    "Walt nodded along during the soup, for Hugo's second lesson as the scholar."
+  )
+  expect pupil[4].starts_with("Hugo had his fifth lesson")
+  expect pupil[4].ends_with("Now Hugo was the family's scholar, as Walt had been.")
+
+  expect mentor[0].ends_with(
+    "Walt gave Hugo his first lesson as the scholar, and whispered the cues."
+  )
+  expect mentor[1].ends_with(
+    "Coaching Hugo through his second lesson as the scholar, Walt nodded along."
+  )
+  expect mentor.map(text => text.contains("Walt handed the scholar's crown to Hugo."))
+    == [false, false, false, false, true, false]
+  expect not pupil[5].contains("lesson") and not mentor[5].contains("lesson")
+}
+
+test "neither caption tells of a lesson that a chore stopped" {
+  var plans = quiz_years(3)
+  plans[1].assign(walt, :basting)
+  story = story_of(each(hugo, walt), plans)
+  expect not story[1].contains("lesson") and story[2].contains("second lesson")
+}
+
+test "a role that was freed by the mentor's death isn't handed down" {
+  expect story_of(hugo, List.filled(5, Plan { ..beside_alfie(), teller: hugo }))[4]
+    .ends_with("Now Hugo was the family's dreamer.")
 }
 
 // The words for each of an evening's turns that a guest saw, and for each that they missed.

@@ -10,7 +10,7 @@ import ./memory { Memory }
 import ./moments
 import ./outlook
 import ./roles { Role }
-import ./sample { is_in_room, played_busily, played_carelessly }
+import ./sample { is_in_room, played_busily, played_carelessly, played_with_mentors }
 import ./turns { Cue, Turn }
 import ./wording { pursuit, reception, response }
 
@@ -23,6 +23,9 @@ type Topic =
   | bedtime
   | attention
   | aside
+  | lesson_had
+  | lesson_given
+  | handing_down
   | crowning
   | crowning_the_same_way
   | as_holder
@@ -52,6 +55,7 @@ data Sight {
   rival: Text?,
   is_noticed: Bool,
   is_triumph: Bool,
+  mentor: Text?,
 }
 
 fn Sight.is_chosen(self) -> Bool { @who.intent == @role }
@@ -107,6 +111,7 @@ fn sights_of(evening: Evening) -> List<Sight> {
       rival: turn.upstaged_by.map(seat => copy dinner.guests[seat].person.name),
       is_noticed: turn.upstaged_by is none and is_in_earshot(dinner.guests, turn),
       is_triumph: evening.triumphs.has(at),
+      mentor: turn.coached_by.map(seat => copy dinner.guests[seat].person.name),
     }
   })
 }
@@ -149,7 +154,8 @@ fn tellings(now: Sight, past: [Sight]) -> List<Passage> {
           "in {first.year}, when {child} {first.told}"
         }
 
-        "It began {how}. Now {name} was the family's {noun}."
+        heir = if now.mentor is some(mentor) { ", as {mentor} had been" } else { "" }
+        "It began {how}. Now {name} was the family's {noun}{heir}."
       }
     }
 
@@ -220,6 +226,59 @@ fn turn_passages(guest: Guest, seen: [Sight], past: [Sight]) -> List<Passage> {
     }
 
     found.push(Passage { topic: :aside, text: "{name} also {sight.told}{outcome}." })
+  }
+
+  found
+}
+
+const ordinals: List<Text> = [
+  "first", "second", "third", "fourth", "fifth", "sixth", "seventh", "eighth", "ninth", "tenth",
+  "eleventh", "twelfth", "thirteenth",
+]
+
+table gesture(lessons_before: Int) -> Str {
+  0 or 5 or 10 => "whispered the cues"
+  1 or 6 or 11 => "nodded along"
+  2 or 7 or 12 => "offered a trick of the trade"
+  3 or 8       => "gave a nudge at just the right moment"
+  else         => "sat back and beamed"
+}
+
+// What a pupil's or a mentor's caption has to say of tonight's lesson. The lessons before it are
+// counted from the earlier dinners' turns, and not from what the pupil remembers.
+fn lesson_passages(guest: Guest, seen: [Sight], before: [List<Sight>]) -> List<Passage> {
+  name = guest.person.name
+  coached = seen.filter(it => it.mentor == name or (it.mentor is not none and it.who == guest))
+  first = coached.first() else return []
+  (pupil, noun) = (first.who.person.name, first.role.name)
+  mentor = first.mentor else panic("a coached turn has a mentor")
+  count = before.count(year => year.any(it => it.who.person.name == pupil and it.mentor == mentor))
+  (which, did) = ("{ordinals[count]} lesson as the {noun}", gesture(count))
+  their = if first.who.person.gender == :female { "her" } else { "his" }
+
+  if name == pupil {
+    course = if first.cue == :story { "story" } else { first.role.course.name }
+    text = if count % 2 == 0 {
+      "{pupil} had {their} {which} during the {course}, while {mentor} {did}."
+    } else {
+      "{mentor} {did} during the {course}, for {pupil}'s {which}."
+    }
+
+    return [Passage { topic: :lesson_had, text }]
+  }
+
+  text = if count % 2 == 0 {
+    "{mentor} gave {pupil} {their} {which}, and {did}."
+  } else {
+    "Coaching {pupil} through {their} {which}, {mentor} {did}."
+  }
+
+  var found: List<Passage> = [Passage { topic: :lesson_given, text }]
+  if coached.any(it => it.is_triumph) {
+    found.push(Passage {
+      topic: :handing_down,
+      text: "{mentor} handed the {noun}'s crown to {pupil}.",
+    })
   }
 
   found
@@ -309,7 +368,8 @@ fn check_album(game: Chronicle) -> Set<Topic> {
 
       seen = sights[at].filter(sight => is_seen_by(sight, guest))
       own = seen.filter(sight => sight.who.person.id == person.id)
-      needed = occasions(game, at, guest)
+      lessons = lesson_passages(guest, seen, sights[..at])
+      needed = occasions(game, at, guest) + lessons
       var truths = needed + turn_passages(guest, seen, past)
       if guest.age < 3 {
         text = "{person.name} gurgled through the soup, and was asleep long before the end."
@@ -330,6 +390,9 @@ fn check_album(game: Chronicle) -> Set<Topic> {
       expect used.any(it => it.topic == :attention) == seen.any(it => it.givers.has(person.name))
       expect guest.age >= 3 or used.size == 1
 
+      // A routine caption would be left out from under the photograph.
+      expect lessons.is_empty() or caption?.note != :routine
+
       for passage in used { topics.add(passage.topic) }
       past.append(own)
     }
@@ -346,11 +409,19 @@ test "every word of a caption is true, and was witnessed by its subject" {
     }
   }
 
+  for seed in 0..6 {
+    for topic in check_album(played_with_mentors(u32(seed))) { topics.add(topic) }
+  }
+
   // These games reach every kind of passage.
   expect Topic.all.filter(topic => not topics.has(topic)) == []
 }
 
 test "the captions of any family are true" (seed: u32) { _ = check_album(played_busily(seed)) }
+
+test "the captions of any family with mentors are true" (seed: u32) {
+  _ = check_album(played_with_mentors(seed))
+}
 
 // A caption has at most two of a person's turns, but the narration has them all.
 test "every turn is narrated as it went, and nobody looks up only if its card said so" (seed: u32) {

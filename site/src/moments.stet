@@ -10,8 +10,12 @@ import ./turns { Cue }
 
 pub data Someone { id: Id, name: Text, gender: Gender, age: Int }
 
+// `number` counts this pair's lessons, up to and including tonight's.
+pub data Lesson { mentor: Someone, number: Int }
+
 // A turn as it looked to those in the room. `givers` has an entry for each token, and
-// `is_noticed` says whether any adult noticed it, even without giving one.
+// `is_noticed` says whether any adult noticed it, even without giving one. Only a coached turn has a
+// `lesson`.
 pub data Deed {
   role: Role,
   cue: Cue,
@@ -22,6 +26,7 @@ pub data Deed {
   is_noticed: Bool,
   givers: List<Someone>,
   upstaged_by: Someone?,
+  lesson: Lesson?,
 }
 
 pub type Happening =
@@ -95,6 +100,10 @@ pub fn of_turn(evening: Evening, at: Size) -> Moment {
     is_noticed: not attention.audience(dinner.guests, turn).is_empty(),
     givers: dinner.gifts_to(at).map(gift => someone(dinner.guests[gift.from].person, dinner.year)),
     upstaged_by: turn.upstaged_by.map(seat => someone(dinner.guests[seat].person, dinner.year)),
+    lesson: turn.coached_by.map(seat => Lesson {
+      mentor: someone(dinner.guests[seat].person, dinner.year),
+      number: guest.next_lesson(dinner.guests[seat]),
+    }),
   }
 
   moment(dinner, guest, turn.course, :deed(deed))
@@ -193,5 +202,11 @@ pub spec fn tells_of_turn(it: Moment, evening: Evening, at: Int) -> Bool {
     and match turn.upstaged_by {
       some(seat) => deed.upstaged_by is some(rival) and names(rival, dinner.guests[seat])
       none => deed.upstaged_by is none
+    }
+    and match turn.coached_by {
+      some(seat) => deed.lesson is some(lesson)
+        and names(lesson.mentor, dinner.guests[seat])
+        and lesson.number == 1 + guest.person.lessons.count(id => id == lesson.mentor.id)
+      none => deed.lesson is none
     }
 }

@@ -31,6 +31,7 @@
 
 .narration { display: grid; flex: 1 1 20rem; align-content: center; gap: .4rem; min-height: 5.5rem }
 .narration p { margin: 0; font: 1.3rem / 1.3 var(--font-heading) }
+.narration .lesson { font-size: 1.1rem }
 .won { color: var(--muted-foreground) }
 strong { color: var(--primary-text) }
 

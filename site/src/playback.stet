@@ -98,6 +98,14 @@ view Narration(moment: Moment) {
   :deed(deed) = moment.what else return
 
   <p>"{moment.who.name} {bit(moment.who, deed).told}. {reception(deed)}"</p>
+  if deed.lesson is some(lesson) {
+    <p class="lesson">
+      {wording.lesson_told(:pupil, moment.who, deed.role, moment.course, lesson)}
+      if deed.is_triumph {
+        " {wording.handing_down(lesson.mentor.name, deed.role, moment.who.name)}"
+      }
+    </p>
+  }
   <div class="row">
     <RoleName role={deed.role}/>
     <span class="won">{deed.givers.size.with_noun("token", "tokens")}</span>

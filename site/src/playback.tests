@@ -1,5 +1,5 @@
 import test_tabs { BrowserTab, css, open_tab, wait }
-import ./visits { open_game, piano_years }
+import ./visits { open_game, piano_years, quiz_years }
 
 with test_tabs
 
@@ -91,6 +91,36 @@ test "a crown appears with the turn that wins it, and not before" {
 
   expect tab.count(css("[data-name=Gus] .crown.role-entertainer")) == 1
   expect tab.is_visible("Gus is now the family's entertainer!")
+}
+
+test "the narration tells of a lesson, and of no other turn as one" {
+  tab = open_game(quiz_years(1))
+  tab.click("Serve dinner")
+  skip_to(tab, "Hugo")
+  expect tab.texts(css(".narration .lesson"))
+    == ["Walt nodded along during the soup, for Hugo's second lesson as the scholar."]
+  tab.click("Next")
+  expect not narration(tab).contains("lesson")
+}
+
+test "a crown is handed down with the turn that wins it, and the photograph tells both sides" {
+  tab = open_game(quiz_years(4))
+  tab.click("Serve dinner")
+  while not narration(tab).starts_with("Hugo") {
+    expect tab.count(css("[data-name=Walt] .crown")) == 1
+    tab.click("Next")
+  }
+
+  expect narration(tab).ends_with("Walt handed the scholar's crown to Hugo.")
+  expect tab.count(css("[data-name=Walt] .crown")) == 0
+
+  tab.click("Skip to the photograph")
+  if each(false, true) { tab.click("Album") }
+  shown = tab.texts(css("[data-year='1968'] figcaption p"))
+  expect shown.any(it => it.ends_with("Now Hugo was the family's scholar, as Walt had been."))
+  expect shown.any(it => it.ends_with("Walt handed the scholar's crown to Hugo."))
+  expect tab.count(css("[data-year='1968'] [data-name=Hugo] .crown.role-scholar")) == 1
+  expect tab.count(css("[data-year='1968'] [data-name=Walt] .crown")) == 0
 }
 
 test "the speech bubble is over the speaker" {

@@ -1,7 +1,7 @@
 // The words for what people do, and for how it goes down.
 import ./looks { Gender }
-import ./moments { Deed, Someone }
-import ./roles { Job, Role }
+import ./moments { Deed, Lesson, Someone }
+import ./roles { Course, Job, Role }
 
 type Occasion = young | older | job | story
 
@@ -80,6 +80,44 @@ pub fn noun(role: Role) -> Text { role.label.lower_ascii() }
 pub table they(gender: Gender) -> Str {
   :female => "She"
   :male   => "He"
+}
+
+table their(gender: Gender) -> Str {
+  :female => "her"
+  :male   => "his"
+}
+
+// A pupil is from 5 to 17, so a pair has at most thirteen lessons.
+const ordinals: List<Text> = [
+  "first", "second", "third", "fourth", "fifth", "sixth", "seventh", "eighth", "ninth", "tenth",
+  "eleventh", "twelfth", "thirteenth",
+]
+
+const gestures: List<Text> = [
+  "whispered the cues",
+  "nodded along",
+  "offered a trick of the trade",
+  "gave a nudge at just the right moment",
+  "sat back and beamed",
+]
+
+pub type Side = pupil | mentor
+
+// What the mentor does and the shape of the sentence both change from one lesson to the next.
+pub fn lesson_told(side: Side, pupil: Someone, role: Role, course: Course, lesson: Lesson) -> Text {
+  (mentor, gesture) = (lesson.mentor.name, gestures[(lesson.number - 1) % gestures.size])
+  which = "{ordinals[lesson.number - 1]} lesson as the {noun(role)}"
+  (theirs, when) = ("{their(pupil.gender)} {which}", "during the {course.name}")
+  match (side, lesson.number % 2 == 1) {
+    (:pupil, true) => "{pupil.name} had {theirs} {when}, while {mentor} {gesture}."
+    (:pupil, false) => "{mentor} {gesture} {when}, for {pupil.name}'s {which}."
+    (:mentor, true) => "{mentor} gave {pupil.name} {theirs}, and {gesture}."
+    (:mentor, false) => "Coaching {pupil.name} through {theirs}, {mentor} {gesture}."
+  }
+}
+
+pub fn handing_down(mentor: Str, role: Role, pupil: Str) -> Text {
+  "{mentor} handed the {noun(role)}'s crown to {pupil}."
 }
 
 // Joins names as in "Ada, Gus and Ray".

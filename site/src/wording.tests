@@ -36,3 +36,12 @@ test "no bit tells of another time or place, except in what someone says" {
   expect reaching.filter(told => not within_the_evening.has(told)) == []
   expect within_the_evening.filter(told => not reaching.has(told)) == []
 }
+
+test "each of a pair's lessons differs from the last by more than its number" {
+  (side, number) = (each(Side.all), each(2..14))
+  pupil = Someone { id: 0, name: "Ida", gender: :female, age: 4 + number }
+  mentor = Someone { id: 1, name: "Ray", gender: :male, age: 40 }
+  last = lesson_told(side, pupil, :joker, :soup, Lesson { mentor, number: number - 1 })
+  expect lesson_told(side, pupil, :joker, :soup, Lesson { mentor, number })
+    != last.replace(ordinals[number - 2], ordinals[number - 1])
+}
