@@ -8,6 +8,11 @@ hgroup p, .too-small { margin: 0; color: var(--muted-foreground); font-size: .85
 .requests :global(select) { flex: 1; width: 0; text-overflow: ellipsis }
 .requests [aria-pressed=true] { background: var(--primary); color: var(--primary-foreground) }
 
+.mentoring { display: grid; grid-template-columns: minmax(0, 1fr); gap: .35rem }
+.mentoring :global(select) { width: 100% }
+.mentoring p { margin: 0; font-size: .85rem; font-weight: 600 }
+.mentoring .doomed { color: var(--primary-text); font-weight: normal }
+
 .prospects, .pulls { display: grid; gap: .5rem; margin: 0; padding: 0; list-style: none }
 .prospects li { display: grid; gap: .1rem; margin: 0; padding-left: .6rem; border-left: 3px solid var(--gold) }
 .prospects .doomed { border-left-color: var(--border) }

@@ -9,7 +9,7 @@ import ./family { Person, age_of_adulthood }
 import ./game
 import ./guests { Guest, Seat }
 import ./outlook { Prospect }
-import ./plan { age_of_staying_up, can_do }
+import ./plan { age_of_staying_up, can_be_mentor, can_be_pupil, can_do }
 import ./roles { Job }
 import ./wording { noun }
 
@@ -31,6 +31,7 @@ pub view ChildCard(guest: Guest, seat: Seat) {
         "Too small for a job or the story until the age of {age_of_staying_up}."
       </p>
     }
+    if can_be_pupil(person, game.year) { <Mentoring guest={guest} seat={seat}/> }
     <ul class="prospects">
       for prospect in outlook.prospects(game.seated, seat) {
         <ProspectLine prospect={prospect} guest={guest}/>
@@ -75,6 +76,27 @@ view Requests(guest: Guest) {
 fn job_title(job: Job) -> Text {
   role = job.role else return "{job.label} (kitchen)"
   "{job.label} ({noun(role)}{if game.history.family.has_room_for(role) { ", free" } else { "" }})"
+}
+
+view Mentoring(guest: Guest, seat: Seat) {
+  live mentors = game.seated.map(it => it.person).filter(it => can_be_mentor(it, game.year))
+
+  <div class="mentoring">
+    <DutyList
+      label="Mentor for {guest.person.name}"
+      chosen={@mentors.first_where(it => it.id == guest.mentor)?.name else ""}
+      on.choose={game.give_mentor(guest.person.id, @mentors.first_where(it => it.name == value)?.id)}
+    >
+      <option value="">"No mentor"</option>
+      for mentor in @mentors {
+        role = mentor.role else continue
+        <option value={mentor.name}>"{mentor.name} ({noun(role)})"</option>
+      }
+    </DutyList>
+    if outlook.lesson(game.seated, seat) is some(forecast) {
+      <p class.doomed={not forecast.is_lesson}>{forecast.text}</p>
+    }
+  </div>
 }
 
 view ProspectLine(prospect: Prospect, guest: Guest) {

@@ -71,7 +71,18 @@ pub fn give_chore(job: Job, id: Id?) {
   revise(it => if id is some(worker) { it.assign(worker, job) } else { it.cancel(job) })
 }
 
-pub fn restore_jobs(jobs: Map<Id, Job>) { revise(it => it.jobs = copy jobs) }
+pub fn give_mentor(pupil: Id, mentor: Id?) {
+  revise(it => if mentor is some(id) { it.pair(pupil, id) } else { it.unpair(pupil) })
+}
+
+// Undoes a change to the jobs or the mentors. If another tab has changed them since, its work is
+// kept.
+pub fn give_back(before: Plan, after: Plan) {
+  revise(it => {
+    if it.jobs == after.jobs { it.jobs = copy before.jobs }
+    if it.mentors == after.mentors { it.mentors = copy before.mentors }
+  })
+}
 
 pub fn ask_for_story(teller: Id?) { revise(it => it.teller = teller) }
 

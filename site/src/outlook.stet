@@ -1,6 +1,7 @@
 // What the player is told before dinner about how a child's evening is shaping up.
 import ./attention
 import ./choice
+import ./dinner { lessons_for_a_role }
 import ./family { Family, Person }
 import ./guests { Guest, Seat }
 import ./roles { Role }
@@ -37,6 +38,33 @@ fn prospect(guests: [Guest], turn: Turn) -> Prospect {
   }
 
   Prospect { cue: turn.cue, role: turn.role, is_hopeful: not audience.is_empty(), text }
+}
+
+pub data Forecast { is_lesson: Bool, text: Text }
+
+// Says which lesson a pupil will have, or else why there'll be none.
+pub fn lesson(guests: [Guest], seat: Seat) -> Forecast? {
+  pupil = guests[seat]
+  mentor_seat = try guests.find_where(guest => guest.person.id == pupil.mentor)
+  mentor = guests[mentor_seat]
+  role = mentor.person.role else panic("a mentor has a role")
+
+  if turns.turns_of(guests).any(turn => turn.coached_by == mentor_seat) {
+    number = pupil.next_lesson(mentor)
+    goal = if number <= lessons_for_a_role { " of {lessons_for_a_role}" } else { "" }
+    return Forecast { is_lesson: true, text: "Lesson {number}{goal}" }
+  }
+
+  reason = if (seat - mentor_seat).abs() != 1 {
+    "{pupil.person.name} and {mentor.person.name} aren't side by side"
+  } else if pupil.intent != role and pupil.job?.role != role {
+    "{pupil.person.name} has no turn as the {noun(role)}"
+  } else {
+    worker = if pupil.is_at_table(role.course) { mentor.person } else { pupil.person }
+    "a chore keeps {worker.name} in the kitchen during the {role.course.name}"
+  }
+
+  Forecast { is_lesson: false, text: "No lesson, since {reason}." }
 }
 
 // The free roles that a child has won tokens for, with the most tokens first.

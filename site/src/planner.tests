@@ -1,5 +1,5 @@
 import test_tabs { BrowserTab, css, open_tab }
-import ./visits { open_busy_game, open_game, piano_years }
+import ./visits { beside_alfie, open_busy_game, open_game, piano_years, quiz_years }
 
 with test_tabs
 
@@ -89,6 +89,90 @@ test "a job isn't given back once the list has been left, or over another tab's 
   open_tab("/").type("Wash up", "Walt")
   tab.press("down")
   expect tab.value("Job for Gus") == "plates" and tab.value("Wash up") == "Walt"
+}
+
+fn mentors_for(tab: BrowserTab, name: Str) -> List<Text> {
+  tab.texts(css("select[aria-label='Mentor for {name}'] option"))
+}
+
+fn forecast(tab: BrowserTab, name: Str) -> Text {
+  tab.texts(css(".child[data-name={name}] .mentoring p")).join("")
+}
+
+test "a mentor moves from one child to another, and can be taken away" {
+  tab = open_tab("/")
+  expect mentors_for(tab, "Hugo") == [
+    "No mentor", "Priya (peacemaker)", "Umar (joker)", "Mabel (helper)", "Walt (scholar)",
+    "Alfie (dreamer)",
+  ]
+  expect mentors_for(tab, "Sadie") == []
+
+  tab.type("Mentor for Gus", "Alfie")
+  tab.type("Mentor for Hugo", "Alfie")
+  tab.reload()
+  expect tab.value("Mentor for Hugo") == "Alfie" and tab.value("Mentor for Gus") == ""
+  expect forecast(tab, "Hugo") == "No lesson, since Hugo and Alfie aren't side by side."
+  expect forecast(tab, "Gus") == ""
+
+  tab.type("Mentor for Hugo", "No mentor")
+  expect tab.value("Mentor for Hugo") == "" and forecast(tab, "Hugo") == ""
+}
+
+test "a pupil's card foretells the lesson, or says why there'll be none" {
+  tab = open_game([], next: beside_alfie())
+  expect forecast(tab, "Hugo") == "Lesson 1 of 5"
+  expect outlook(tab, "Hugo") == ["Walt and Alfie will notice."]
+
+  tab.type("Wash up", "Hugo")
+  expect forecast(tab, "Hugo")
+    == "No lesson, since a chore keeps Hugo in the kitchen during the pudding."
+  tab.click("Ask Hugo for the story")
+  expect forecast(tab, "Hugo") == "Lesson 1 of 5"
+
+  tab.type("Mentor for Hugo", "Walt")
+  expect forecast(tab, "Hugo") == "No lesson, since Hugo has no turn as the scholar."
+}
+
+test "a pair carries over, and its count outlasts a year that's lost to a chore" {
+  tab = open_game(quiz_years(1))
+  tab.type("Baste the bird", "Walt")
+  expect forecast(tab, "Hugo")
+    == "No lesson, since a chore keeps Walt in the kitchen during the soup."
+  tab.click("Serve dinner")
+  tab.reload()
+  tab.type("Baste the bird", "Nobody")
+  expect tab.is_visible("The Marlowe family, 1966") and forecast(tab, "Hugo") == "Lesson 2 of 5"
+}
+
+test "a role that's handed down ends the pair and the mentoring, unless it's taken back" {
+  tab = open_game(quiz_years(4))
+  tab.click("Serve dinner")
+  tab.click("Skip to the photograph")
+  tab.click("Try this year again")
+  expect tab.texts(css(".holders li"))[1] == "Scholar Walt"
+  expect forecast(tab, "Hugo") == "Lesson 5 of 5"
+
+  tab.click("Serve dinner")
+  tab.reload()
+  expect tab.texts(css(".holders li"))[1] == "Scholar Hugo"
+  expect mentors_for(tab, "Hugo") == []
+  expect mentors_for(tab, "Gus")
+    == ["No mentor", "Priya (peacemaker)", "Umar (joker)", "Mabel (helper)"]
+}
+
+test "the arrow keys can pass over a mentor who's already taken" {
+  tab = open_tab("/")
+  tab.type("Mentor for Hugo", "Walt")
+  tab.focus("Mentor for Gus")
+  for _ in 0..4 { tab.press("down") }
+  expect tab.value("Mentor for Gus") == "Walt" and tab.value("Mentor for Hugo") == ""
+  tab.press("down")
+  expect tab.value("Mentor for Gus") == "Alfie" and tab.value("Mentor for Hugo") == "Walt"
+
+  // Another tab's choice isn't undone by the next key.
+  open_tab("/").type("Mentor for Hugo", "Priya")
+  tab.press("up")
+  expect tab.value("Mentor for Gus") == "Walt" and tab.value("Mentor for Hugo") == "Priya"
 }
 
 // A list that hands out jobs.

@@ -49,6 +49,31 @@ test "a stored game opens to the same album" with test_tabs {
   ]
 }
 
+// This was saved before there were mentors, and its captions were taken from that version.
+const piano_game = """
+  \{"surname": "Marlowe", "seed": 1, "plans": [
+    \{"seating": [0, 4, 2, 7, 6, 5, 3, 1], "jobs": [[6, "piano"]], "teller": null},
+    \{"seating": [0, 4, 2, 7, 6, 5, 3, 1], "jobs": [[6, "piano"]], "teller": null},
+    \{"seating": [0, 4, 8, 2, 7, 6, 5, 3, 1], "jobs": [[6, "piano"]], "teller": null},
+    \{"seating": [0, 4, 8, 2, 7, 6, 5, 3, 1], "jobs": [[6, "piano"]], "teller": null}
+  ], "draft": \{"seating": [0, 4, 8, 2, 7, 6, 5, 3, 1], "jobs": [[6, "piano"]], "teller": null}}
+  """
+
+test "a save from before mentors keeps its album, and can take one at its next dinner"
+    with test_tabs {
+  tab = open_tab("/")
+  tab.store(:local, "family", piano_game)
+  tab.reload()
+  expect tab.value("Mentor for Hugo") == "" and not tab.is_visible("Mentor for Gus")
+  tab.type("Mentor for Hugo", "Walt")
+  tab.reload()
+  expect tab.is_visible("The Marlowe family, 1968") and tab.value("Mentor for Hugo") == "Walt"
+
+  tab.click("Album")
+  expect tab.count(css("[data-year='1967'] [data-name=Gus] .crown.role-entertainer")) == 1
+  expect fingerprint(tab.texts(css("figcaption p"))) == "9360517b33dd6c23"
+}
+
 // Forty games have new seats, jobs, chores and a storyteller each year. In the rest the plan is
 // left as it was, so newcomers find their own seats.
 fn pinned_games() -> List<Chronicle> {
