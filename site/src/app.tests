@@ -55,6 +55,7 @@ test "the rules open and close" {
   tab = open_tab("/")
   tab.click("How to play")
   expect tab.has_text(role(:dialog), "Each grown-up has 3 tokens")
+  expect tab.has_text(role(:dialog), "From lesson 5 on, a coached turn hands the role down")
   tab.press("escape")
   expect not tab.is_visible(role(:dialog))
 }

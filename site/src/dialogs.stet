@@ -2,10 +2,11 @@
 import unicode
 import widgets/dialog
 import ./attention { tokens_per_adult }
-import ./dinner { tokens_for_a_role }
+import ./dinner { lessons_for_a_role, tokens_for_a_role }
 import ./family { age_of_adulthood }
 import ./game
 import ./navigation
+import ./plan { age_of_staying_up }
 import ./years { exposures }
 
 pub view Help(on.close) {
@@ -40,6 +41,13 @@ pub view Help(on.close) {
         " The teller gets an extra turn in their own manner, which carries to every seat. It can be stolen like any other."
       </li>
     </ul>
+    <h3>"Mentors"</h3>
+    <p>
+      "On the card of a child of {age_of_staying_up} or more who has no role, you can choose a mentor from the grown-ups who hold one. Each mentor takes one pupil. Seat them side by side, and the pupil's turns in the mentor's role are coached while the mentor is in the room. Nobody steals a coached turn. The mentor takes no turn during that course, and their first token goes to the pupil."
+    </p>
+    <p>
+      "A dinner with a coached turn is a lesson. From lesson {lessons_for_a_role} on, a coached turn hands the role down if the pupil chose it, it wins a token, and they have {tokens_for_a_role} in all. That leaves the mentor with no role, no turns but the story, and less reason to stay."
+    </p>
     <footer><button class="primary" on.click={on.close()}>"Back to the table"</button></footer>
   </dialog.Dialog>
 }

@@ -16,3 +16,6 @@
   white-space: normal;
 }
 .lives button:hover { border-color: var(--primary) }
+
+.handed-down h3 { margin: 0 0 .4rem; font-size: 1.2rem }
+.handed-down ul { margin: 0; padding: 0; font: 1.05rem / 1.4 var(--font-heading); list-style: none }

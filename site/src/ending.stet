@@ -1,17 +1,20 @@
 // What's shown once the roll of film is used up.
 import icons { Icon }
 import ./cameo { Cameo }
+import ./chronicle { Evening }
 import ./family { Person, age_of_adulthood }
 import ./founding { first_year }
 import ./game
 import ./life
 import ./navigation
 import ./photograph { Photograph }
+import ./wording
 import ./years { last_year }
 
 pub view Ending() {
   live raised = game.history.family.people.filter(was_raised_here)
   live evenings = game.history.evenings
+  live handed_down = @evenings.flat_map(handings_down)
 
   <header class="heading">
     <hgroup>
@@ -40,6 +43,23 @@ pub view Ending() {
       </li>
     }
   </ul>
+  if not @handed_down.is_empty() {
+    <section class="card handed-down">
+      <h3>"Handed down"</h3>
+      <ul>
+        for line in @handed_down { <li>{line}</li> }
+      </ul>
+    </section>
+  }
+}
+
+fn handings_down(evening: Evening) -> List<Text> {
+  dinner = evening.dinner
+  evening.triumphs.filter_map(at => {
+    turn = dinner.turns[at]
+    (mentor, pupil) = (dinner.guests[try turn.coached_by].person, dinner.guests[turn.seat].person)
+    "{dinner.year}: {wording.handing_down(mentor.name, turn.role, pupil.name)}"
+  })
 }
 
 fn was_raised_here(person: Person) -> Bool {
@@ -47,7 +67,7 @@ fn was_raised_here(person: Person) -> Bool {
 }
 
 fn tally(raised: [Person]) -> Text {
-  placed = raised.count(person => person.role is not none)
+  placed = raised.count(person => person.known_for() is not none)
   young =
     raised.count(person => person.role is none and person.age_in(last_year) < age_of_adulthood)
   summary =

@@ -1,9 +1,9 @@
 import test_tabs { css }
 import ./chronicle { Chronicle }
 import ./plan { Plan }
-import ./roles { Job }
-import ./sample { adult, child }
-import ./visits { open_game }
+import ./roles { Job, Role }
+import ./sample { adult, child, played_with_mentors }
+import ./visits { beside_alfie, open_game, plan_of, quiz_years }
 
 test "the tally tells those who missed out from those who still have time" {
   placed = adult(0, "Gus", role: :joker).person
@@ -63,4 +63,52 @@ test "each title is true, and the last page has all who dined here as children" 
   tab = open_game(plans, seed: seed)
   expect tab.texts(css(".lives li")) == children.map(person => true_title(history, person))
   expect tab.has_text(css(".bulletin"), "Of the {children.size} children")
+}
+
+test "the last page lists a role that was handed down, and not one that was freed" with test_tabs {
+  var tab = open_game(quiz_years(36))
+  expect tab.texts(css(".handed-down li")) == ["1968: Walt handed the scholar's crown to Hugo."]
+
+  tab = open_game(List.filled(36, Plan { ..beside_alfie(), teller: 5 }))
+  expect tab.is_visible("How Hugo became the family's dreamer")
+  expect not tab.is_visible("Handed down")
+}
+
+// Each role that a grown-up sat down with and left the table without, going by the people alone.
+fn roles_lost(history: Chronicle) -> List<Text> {
+  var lines = List<Text>()
+  for at, evening in history.evenings {
+    after = history.evenings.get(at + 1)?.dinner.guests.map(it => it.person) else []
+    people = (after + history.family.people).filter(it => evening.dinner.seat_of(it.id) is not none)
+    for role in Role.all {
+      held = evening.dinner.guests.first_where(it => it.person.role == role)?.person else continue
+      if held.age_in(evening.dinner.year) < 18 { continue }
+      if people.first_where(it => it.id == held.id)?.role == role { continue }
+      heir = people.first_where(it => it.role == role) else panic("the role went to somebody")
+      lines.push(
+        "{evening.dinner.year}: {held.name} handed the {role.name}'s crown to {heir.name}."
+      )
+    }
+  }
+
+  lines
+}
+
+test "a mentor who was raised here keeps their title and their place in the tally" with test_tabs {
+  seed = u32(each(0, 3))
+  history = played_with_mentors(seed)
+  raised = history.family.people.filter(was_raised_here)
+  expect raised.any(person => person.handed_down is not none)
+
+  tab = open_game(history.evenings.map(evening => plan_of(evening.dinner)), seed: seed)
+  crowned = raised.filter(person => {
+    history.evenings.any(evening => {
+      dinner = evening.dinner
+      evening.triumphs.any(at => dinner.turns[at].seat == dinner.seat_of(person.id))
+    })
+  })
+
+  expect tab.texts(css(".lives li")).count(life => life.starts_with("How ")) == crowned.size
+  expect tab.has_text(css(".bulletin"), "at this table, {crowned.size} grew into a role.")
+  expect tab.texts(css(".handed-down li")) == roles_lost(history)
 }

@@ -42,6 +42,9 @@ pub fn Person.holds(self, role: Role) -> Bool {
   @is_here() and @role == role
 }
 
+// The role that they have, or else the one that they've handed down.
+pub fn Person.known_for(self) -> Role? { if @role is none { @handed_down } else { @role } }
+
 pub fn Person.age_in(self, year: Int) -> Int { year - @born }
 
 pub fn Person.tokens_for(self, role: Role) -> Int {

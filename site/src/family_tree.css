@@ -31,3 +31,4 @@ path { fill: none; stroke: #a98e6c; stroke-width: 2; vector-effect: non-scaling-
 .gone :global(.cameo) { filter: sepia(.9) }
 b { font: 600 1.05rem var(--font-heading) }
 small { color: var(--muted-foreground) }
+.once { font-size: .72rem; font-style: italic; line-height: 1.1; text-align: center; white-space: normal }

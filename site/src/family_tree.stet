@@ -5,6 +5,7 @@ import ./family { Person }
 import ./game
 import ./navigation
 import ./pedigree { Spot }
+import ./wording { noun }
 
 // These are in the units of the drawing, which is stretched to fit the page.
 const column_width = 50
@@ -67,5 +68,6 @@ view Relative(person: Person, spot: Spot) {
       }
     </small>
     if person.role is some(role) { <RoleName role={role}/> }
+    if person.handed_down is some(role) { <small class="once">"once the {noun(role)}"</small> }
   </button>
 }

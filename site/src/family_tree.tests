@@ -1,5 +1,5 @@
 import test_tabs { css }
-import ./visits { open_game, piano_years }
+import ./visits { open_game, piano_years, quiz_years }
 
 with test_tabs
 
@@ -14,6 +14,21 @@ test "the tree shows ages, roles and those who have gone, and leads to the album
 
   tab.click("Follow Alfie through the album")
   expect tab.texts(css(".life h3")) == ["Alfie, the family's dreamer"]
+}
+
+test "the tree says what a mentor once was, from the handing down on" {
+  var tab = open_game(quiz_years(4))
+  tab.click("Family")
+  expect tab.texts(css("[data-name=Walt]")) == ["Walt age 41 Scholar"]
+
+  tab = open_game(quiz_years(5))
+  tab.click("Family")
+  expect tab.texts(css("[data-name=Walt]")) == ["Walt age 42 once the scholar"]
+  expect tab.texts(css("[data-name=Hugo]")) == ["Hugo age 15 Scholar"]
+  expect tab.count(css("[data-name=Walt] .crown")) == 0
+
+  tab.click("Follow Walt through the album")
+  expect tab.texts(css(".life h3")) == ["Walt, once the family's scholar"]
 }
 
 test "the lines join partners, and run from each child up to the right couple" {

@@ -29,9 +29,10 @@ pub view Life(person: Person, age: Int) {
 
 pub fn title(person: Person, age: Int) -> Text {
   name = if person.is_shy { "shy {person.name}" } else { "{person.name}" }
-  match person.role {
-    some(role) if person.attempts.is_empty() => "{person.name}, the family's {noun(role)}"
-    some(role) => "How {name} became the family's {noun(role)}"
+  match person.known_for() {
+    some(role) if not person.attempts.is_empty() => "How {name} became the family's {noun(role)}"
+    some(role) if person.role is none => "{person.name}, once the family's {noun(role)}"
+    some(role) => "{person.name}, the family's {noun(role)}"
     none if age < age_of_first_turn => "{person.name}, the baby"
     none if age < age_of_adulthood => "{person.name}, who's still finding a place"
     none if not person.is_kin() => "{person.name}, who married in"

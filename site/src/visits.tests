@@ -23,10 +23,11 @@ pub fn open_busy_game(seed: u32, at: Size) -> BrowserTab {
   open_game(plans[..at], seed: seed, next: plans[at])
 }
 
-fn plan_of(dinner: Dinner) -> Plan {
+pub fn plan_of(dinner: Dinner) -> Plan {
   var plan = Plan { seating: dinner.guests.map(guest => guest.person.id) }
   for guest in dinner.guests {
     if guest.job is some(job) { plan.assign(guest.person.id, job) }
+    if guest.mentor is some(mentor) { plan.pair(guest.person.id, mentor) }
     if guest.is_teller { plan.teller = guest.person.id }
   }
 
