@@ -8,9 +8,10 @@ hgroup p, .too-small { margin: 0; color: var(--muted-foreground); font-size: .85
 .requests :global(select) { flex: 1; width: 0; text-overflow: ellipsis }
 .requests [aria-pressed=true] { background: var(--primary); color: var(--primary-foreground) }
 
-.mentoring { display: grid; grid-template-columns: minmax(0, 1fr); gap: .35rem }
+.mentoring { display: grid; grid-template-columns: auto minmax(0, 1fr); align-items: center; gap: .35rem .6rem }
+.mentoring span { color: var(--muted-foreground); font-size: .85rem }
 .mentoring :global(select) { width: 100% }
-.mentoring p { margin: 0; font-size: .85rem; font-weight: 600 }
+.mentoring p { grid-column: 1 / -1; margin: 0; font-size: .85rem; font-weight: 600 }
 .mentoring .doomed { color: var(--primary-text); font-weight: normal }
 
 .prospects, .pulls { display: grid; gap: .5rem; margin: 0; padding: 0; list-style: none }

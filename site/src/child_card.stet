@@ -82,6 +82,7 @@ view Mentoring(guest: Guest, seat: Seat) {
   live mentors = game.seated.map(it => it.person).filter(it => can_be_mentor(it, game.year))
 
   <div class="mentoring">
+    <span aria-hidden="true">"Mentor"</span>
     <DutyList
       label="Mentor for {guest.person.name}"
       chosen={@mentors.first_where(it => it.id == guest.mentor)?.name else ""}

@@ -241,7 +241,7 @@ table gesture(lessons_before: Int) -> Str {
   1 or 6 or 11 => "nodded along"
   2 or 7 or 12 => "offered a trick of the trade"
   3 or 8       => "gave a nudge at just the right moment"
-  else         => "sat back and beamed"
+  else         => "looked on with pride"
 }
 
 // What a pupil's or a mentor's caption has to say of tonight's lesson. The lessons before it are

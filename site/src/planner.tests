@@ -175,6 +175,13 @@ test "the arrow keys can pass over a mentor who's already taken" {
   expect tab.value("Mentor for Gus") == "Walt" and tab.value("Mentor for Hugo") == "Priya"
 }
 
+test "on a phone, a pupil's card fits the page" {
+  tab = open_game(quiz_years(1))
+  tab.resize(320, 700)
+  tab.type("Baste the bird", "Walt")
+  expect tab.is_visible("Mentor for Hugo") and not tab.overflows_horizontally(css("html"))
+}
+
 // A list that hands out jobs.
 type Menu = job_for(name: Text) | worker_for(Job)
 

@@ -98,7 +98,7 @@ const gestures: List<Text> = [
   "nodded along",
   "offered a trick of the trade",
   "gave a nudge at just the right moment",
-  "sat back and beamed",
+  "looked on with pride",
 ]
 
 pub type Side = pupil | mentor
