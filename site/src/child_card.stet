@@ -86,7 +86,10 @@ view Mentoring(guest: Guest, seat: Seat) {
     <DutyList
       label="Mentor for {guest.person.name}"
       chosen={@mentors.first_where(it => it.id == guest.mentor)?.name else ""}
-      on.choose={game.give_mentor(guest.person.id, @mentors.first_where(it => it.name == value)?.id)}
+      on.choose={game.give_mentor(
+        guest.person.id,
+        @mentors.first_where(it => it.name == value)?.id,
+      )}
     >
       <option value="">"No mentor"</option>
       for mentor in @mentors {

@@ -2,11 +2,12 @@
 // saved.
 import random
 import ./choice { Attempt, choose }
-import ./dinner { Dinner, is_deserved, roles_follow, tries_at }
+import ./dinner { Dinner, is_deserved, lesson_at, roles_follow, tries_at }
 import ./family { Family, Id, Person, age_of_adulthood, is_same_person }
 import ./founding { first_year }
 import ./guests { Guest }
 import ./plan { Plan, is_fit_pair, suits }
+import ./roles { Role }
 import ./years { News, exposures, last_year }
 
 // A dinner, the news that came before it, and the positions of the turns that won someone a role.
@@ -39,6 +40,10 @@ pub type Chronicle {
   claim every id in 0..@family.people.size {
     @family.people[id].attempts == tries_over(@evenings, id)
   }
+  // Their lessons are exactly the dinners at which they were coached.
+  claim every id in 0..@family.people.size {
+    @family.people[id].lessons == lessons_over(@evenings, id)
+  }
   // Each guest at each dinner is one of the family, and came with the past that they had by then.
   claim every at, evening in @evenings {
     every guest in evening.dinner.guests {
@@ -46,6 +51,7 @@ pub type Chronicle {
       id < @family.people.size
         and is_same_person(guest.person, @family.people[id])
         and guest.person.attempts == tries_over(@evenings[..at], id)
+        and guest.person.lessons == lessons_over(@evenings[..at], id)
     }
   }
   // Each child chose by their leanings and that past, from the first seven roles and one more for
@@ -71,6 +77,15 @@ spec fn tries_over(evenings: [Evening], id: Id) -> [Attempt] {
   }
 
   evenings.flat_map(evening => tries_at(evening.dinner, id))
+}
+
+// The mentor from each of these dinners at which someone had a lesson.
+spec fn lessons_over(evenings: [Evening], id: Id) -> [Id] {
+  claim if evenings.all(evening => evening.dinner.guests.all(guest => guest.person.id != id)) {
+    result.is_empty()
+  }
+
+  evenings.flat_map(evening => lesson_at(evening.dinner, id))
 }
 
 pub fn Chronicle.new(seed: u32, plans: [Plan] = []) -> Chronicle {
@@ -127,6 +142,16 @@ pub fn Chronicle.serve(edit self, plan: Plan) {
       and every at in evening.triumphs { is_deserved(evening.dinner, at, @family) }
   }
 
+  // A grown-up loses a role only to their own pupil.
+  claim every id, person in old @family.people {
+    if 1964 + old @evenings.size - person.born >= 18 and person.role is some(role) {
+      @family.people.get(id)?.role == role
+        or (@evenings.get(old @evenings.size) is some(evening) and any at in evening.triumphs {
+          is_succession(evening.dinner, at, id, role, plan, old @evenings, @family)
+        })
+    }
+  }
+
   // Nobody comes back.
   claim every id, person in old @family.people {
     person.parting is none or @family.people.get(id)?.parting == person.parting
@@ -136,9 +161,14 @@ pub fn Chronicle.serve(edit self, plan: Plan) {
   year = @year()
   dinner = Dinner(year, guests.seat(@family, plan.fitted(@family, year), year))
   triumphs = dinner.leave_mark(edit @family)
+  proof roles_are_inherited(dinner, triumphs, plan, @evenings, old @family, @family)
   @evenings.push(Evening { dinner, news: replace(edit @news, []), triumphs })
   prove every id in 0..@family.people.size {
     @family.people[id].attempts == tries_over(@evenings, id)
+  }
+
+  prove every id in 0..@family.people.size {
+    @family.people[id].lessons == lessons_over(@evenings, id)
   }
 
   prove every evening in @evenings {
@@ -148,6 +178,50 @@ pub fn Chronicle.serve(edit self, plan: Plan) {
   if not @is_finished() {
     var rng = random.stream(@seed, year)
     @news = years.pass(edit @family, year + 1, edit rng)
+  }
+}
+
+// The turn was taken by the mentor's own pupil, who now has the role. Both were in the room, and
+// the pair had had four lessons at earlier dinners.
+spec fn is_succession(
+  dinner: Dinner,
+  at: Size,
+  mentor: Id,
+  role: Role,
+  plan: Plan,
+  earlier: [Evening],
+  after: Family,
+) -> Bool {
+  turn = dinner.turns.get(at) else return false
+  pupil = dinner.guests[turn.seat]
+  plan.mentors.get(pupil.person.id) == mentor
+    and after.people.get(pupil.person.id)?.role == role
+    and lessons_over(earlier, pupil.person.id).count(id => id == mentor) >= 4
+    and pupil.is_at_table(turn.course)
+    and any guest in dinner.guests { guest.person.id == mentor and guest.is_at_table(turn.course) }
+}
+
+proof fn roles_are_inherited(
+  dinner: Dinner,
+  triumphs: [Size],
+  plan: Plan,
+  earlier: [Evening],
+  before: Family,
+  after: Family,
+) {
+  require before.people.size == after.people.size and roles_follow(dinner, triumphs, before, after)
+  require every at in triumphs { is_deserved(dinner, at, after) }
+  require every guest in dinner.guests {
+    guests.is_true_to(guest, before, dinner.year)
+      and guest.person.lessons == lessons_over(earlier, guest.person.id)
+      and (guest.mentor is none or plan.mentors.get(guest.person.id) == guest.mentor)
+  }
+
+  claim every id, person in before.people {
+    if dinner.year - person.born >= 18 and person.role is some(role) {
+      after.people[id].role == role
+        or any at in triumphs { is_succession(dinner, at, id, role, plan, earlier, after) }
+    }
   }
 }
 

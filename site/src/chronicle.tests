@@ -1,5 +1,4 @@
 import ./bulletin
-import ./roles { Role }
 import ./sample { played_carelessly, played_with_mentors }
 import ./visits { quiz_years }
 

@@ -69,18 +69,16 @@ pub fn Dinner.tokens_won(self, seat: Seat) -> Int {
   @gifts.count(gift => @turns[gift.turn].seat == seat)
 }
 
-// The mentor who gave this guest a lesson, if one did.
-fn Dinner.teacher(self, seat: Seat) -> Id? {
-  coached = try @turns.first_where(turn => turn.seat == seat and turn.coached_by is not none)
-  @guests[try coached.coached_by].person.id
-}
-
 // Adds the evening to each child's past, and gives roles to those who've grown into them. Returns
 // the positions of the turns that won a role. A coached one won it from the mentor.
 pub fn Dinner.leave_mark(self, edit family: Family) -> List<Size> {
   claim family.roles == old family.roles and family.people.size == old family.people.size
   claim every id in 0..family.people.size {
     is_marked((old family).people[id], family.people[id], tries_at(self, id))
+  }
+
+  claim every id in 0..family.people.size {
+    family.people[id].lessons == (old family).people[id].lessons + lesson_at(self, id)
   }
 
   claim every at in result { is_deserved(self, at, family) }
@@ -95,11 +93,30 @@ pub fn Dinner.leave_mark(self, edit family: Family) -> List<Size> {
     if @mark_turn(at, edit family) { triumphs.push(at) }
   }
 
-  for seat, guest in @guests {
-    if @teacher(seat) is some(mentor) { family.record_lesson(guest.person.id, mentor) }
+  @mark_lessons(edit family)
+  triumphs
+}
+
+// However many of a pupil's turns were coached, they make one lesson.
+fn Dinner.mark_lessons(self, edit family: Family) {
+  claim family.roles == old family.roles and family.people.size == old family.people.size
+  claim every id in 0..family.people.size {
+    has_learned((old family).people[id], family.people[id], lesson_at(self, id))
   }
 
-  triumphs
+  for seat, guest in @guests {
+    invariant every id in 0..family.people.size {
+      is_done = any earlier in 0..seat { @guests[earlier].person.id == id }
+      has_learned(
+        (old family).people[id],
+        family.people[id],
+        if is_done { lesson_at(self, id) } else { [] },
+      )
+    }
+
+    is_coached = @turns.any(turn => turn.seat == seat and turn.coached_by is not none)
+    if is_coached and guest.mentor is some(mentor) { family.record_lesson(guest.person.id, mentor) }
+  }
 }
 
 // Returns true if the turn wins its role.
@@ -153,9 +170,11 @@ pub spec fn is_deserved(dinner: Dinner, at: Size, family: Family) -> Bool {
 // Nobody's role changes but by a triumph of their own, or one that they coached.
 pub spec fn roles_follow(dinner: Dinner, triumphs: [Size], before: Family, after: Family) -> Bool {
   every id, person in after.people {
-    id < before.people.size
-      and (keeps_role(before.people[id], person)
-        or any at in triumphs { is_changed_by(dinner, at, person) })
+    if before.people.get(id) is some(was) {
+      keeps_role(was, person) or any at in triumphs { is_changed_by(dinner, at, person) }
+    } else {
+      person.role is none
+    }
   }
 }
 
@@ -179,6 +198,23 @@ spec fn is_marked(before: Person, after: Person, tries: [Attempt]) -> Bool {
   is_same_person(before, after)
     and after.parting == before.parting
     and after.attempts == before.attempts + tries
+}
+
+// Only a person's lessons have changed, and only by these.
+spec fn has_learned(before: Person, after: Person, lessons: [Id]) -> Bool {
+  is_marked(before, after, [])
+    and keeps_role(before, after)
+    and after.lessons == before.lessons + lessons
+}
+
+// This has someone's mentor, once, if any of their turns at this dinner was coached.
+pub spec fn lesson_at(dinner: Dinner, id: Id) -> [Id] {
+  claim if dinner.guests.all(guest => guest.person.id != id) { result.is_empty() }
+
+  seat = dinner.guests.find_where(guest => guest.person.id == id) else return []
+  mentor = dinner.guests[seat].mentor else return []
+  is_coached = any turn in dinner.turns { turn.seat == seat and turn.coached_by is not none }
+  if is_coached { [mentor] } else { [] }
 }
 
 // The turns that someone took at this dinner as a child, each with the tokens that it was given.

@@ -43,7 +43,9 @@ pub fn Person.holds(self, role: Role) -> Bool {
 }
 
 // The role that they have, or else the one that they've handed down.
-pub fn Person.known_for(self) -> Role? { if @role is none { @handed_down } else { @role } }
+pub fn Person.known_for(self) -> Role? {
+  if @role is none { @handed_down } else { @role }
+}
 
 pub fn Person.age_in(self, year: Int) -> Int { year - @born }
 

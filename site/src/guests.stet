@@ -72,7 +72,12 @@ pub fn seat(family: Family, plan: Plan, year: Int) -> List<Guest> {
   }
 
   var guests = List<Guest>()
-  for person in family.people {
+  for at, person in family.people {
+    invariant every guest in guests { guest.person.id < at and is_true_to(guest, family, year) }
+    invariant every a in 0..guests.size {
+      every b in 0..a { guests[a].person.id != guests[b].person.id }
+    }
+
     if person.is_here() { guests.push(arrive(person, family.roles, plan, year)) }
   }
 
@@ -102,6 +107,7 @@ pub spec fn is_true_to(guest: Guest, family: Family, year: Int) -> Bool {
 // A child chooses afresh each year, while an adult is set in their ways.
 fn arrive(person: Person, roles: [Role], plan: Plan, year: Int) -> Guest {
   require not roles.is_empty()
+  claim identical(result.person, person) and result.age == year - person.born
 
   var guest = Guest {
     person,

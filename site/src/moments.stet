@@ -14,8 +14,8 @@ pub data Someone { id: Id, name: Text, gender: Gender, age: Int }
 pub data Lesson { mentor: Someone, number: Int }
 
 // A turn as it looked to those in the room. `givers` has an entry for each token, and
-// `is_noticed` says whether any adult noticed it, even without giving one. Only a coached turn has a
-// `lesson`.
+// `is_noticed` says whether any adult noticed it, even without giving one. Only a coached turn has
+// a `lesson`.
 pub data Deed {
   role: Role,
   cue: Cue,

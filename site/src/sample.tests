@@ -73,8 +73,8 @@ pub fn played_busily(seed: u32) -> Chronicle {
   chronicle
 }
 
-// A busy plan that mostly keeps last year's pairs, seats them together, and gives each pupil the job
-// for their mentor's role.
+// A busy plan that mostly keeps last year's pairs, seats them together, and gives each pupil the
+// job for their mentor's role.
 fn mentoring_plan(edit rng: random.Rng, family: Family, year: Int, last: Plan) -> Plan {
   var plan = Plan { ..busy_plan(edit rng, family, year), mentors: last.mentors }
   mentors = family.people.filter(person => can_be_mentor(person, year))

@@ -22,33 +22,64 @@ pub fn turns_of(guests: [Guest]) -> List<Turn> {
   claim every seat in 0..guests.size { gets_a_try(guests, seat, result) }
   claim every turn in result { not is_coaching(result, turn.seat, turn.course) }
 
+  offered = offers(guests)
+  var turns = offered.filter(turn => not is_coaching(offered, turn.seat, turn.course))
+
+  // A pupil is never a mentor, so no coached turn is given up.
+  prove every turn in offered {
+    if turn.coached_by is not none { turns.has(turn) }
+  }
+
+  prove every seat in 0..guests.size { gets_a_try(guests, seat, turns) }
+  turns.sort_by(turn => (Int(turn.course), Int(turn.role), turn.upstaged_by is none))
+  turns
+}
+
+// The turns of those who are in the room for them, before any mentor stands aside.
+fn offers(guests: [Guest]) -> List<Turn> {
+  claim every turn in result { is_fair(guests, turn) }
+  claim every seat, guest in guests {
+    if guest.intent is some(role) and guest.is_at_table(role.course) {
+      any turn in result {
+        turn.seat == seat and turn.role == role and turn.course == role.course
+      }
+    }
+  }
+
   var turns = List<Turn>()
   for seat, guest in guests {
     planned = bids(guest, seat)
     for at, bid in planned {
       invariant every made in planned[..at] {
         if guest.is_at_table(made.course) {
-          any turn in turns { turn.seat == seat and turn.role == made.role }
+          any turn in turns {
+            turn.seat == seat and turn.role == made.role and turn.course == made.course
+          }
         }
       }
 
-      if guest.is_at_table(bid.course) {
-        turns.push(taken(guests, bid))
-      }
+      if guest.is_at_table(bid.course) { turns.push(taken(guests, bid)) }
     }
   }
 
   turns
-    .filter(turn => not is_coaching(turns, turn.seat, turn.course))
-    .sorted_by(turn => (Int(turn.course), Int(turn.role), turn.upstaged_by is none))
 }
 
 // Nobody upstages a coached turn.
 fn taken(guests: [Guest], bid: Turn) -> Turn {
   require bid.seat < guests.size
+  claim result.seat == bid.seat and result.role == bid.role and result.course == bid.course
+  claim if guests[bid.seat].is_at_table(bid.course) and is_meant(guests[bid.seat], bid) {
+    is_fair(guests, result)
+  }
 
   coached_by = coach(guests, bid.seat, bid.role, bid.course)
-  upstaged_by = if coached_by is none { rival(guests, bid.seat, bid.role, bid.course) } else { none }
+  upstaged_by = if coached_by is none {
+    rival(guests, bid.seat, bid.role, bid.course)
+  } else {
+    none
+  }
+
   Turn { ..bid, coached_by, upstaged_by }
 }
 
@@ -85,11 +116,7 @@ pub spec fn is_coached_from(guests: [Guest], turn: Turn, seat: Seat) -> Bool {
 pub spec fn is_fair(guests: [Guest], turn: Turn) -> Bool {
   turn.seat < guests.size
     and guests[turn.seat].is_at_table(turn.course)
-    and is_prompted(guests[turn.seat], turn)
-    // Only a job can make a child play a role that they didn't choose.
-    and (turn.cue == :job
-      or guests[turn.seat].intent is none
-      or guests[turn.seat].intent == turn.role)
+    and is_meant(guests[turn.seat], turn)
     and (turn.coached_by is not none
       or every seat in 0..guests.size { not is_coached_from(guests, turn, seat) })
     and if turn.coached_by is some(mentor) {
@@ -104,6 +131,12 @@ pub spec fn is_fair(guests: [Guest], turn: Turn) -> Bool {
         not (other.is_at_table(turn.course) and is_ahead(other, guests[turn.seat], turn.role))
       }
     }
+}
+
+// Only a job can make a child play a role that they didn't choose.
+spec fn is_meant(guest: Guest, turn: Turn) -> Bool {
+  is_prompted(guest, turn)
+    and (turn.cue == :job or guest.intent is none or guest.intent == turn.role)
 }
 
 spec fn is_prompted(guest: Guest, turn: Turn) -> Bool {
