@@ -86,6 +86,7 @@ pub fn Dinner.leave_mark(self, edit family: Family) -> List<Size> {
 
   var triumphs = List<Size>()
   for at in 0..@turns.size {
+    // Each past has gained just the turns so far.
     invariant every id in 0..family.people.size {
       is_marked((old family).people[id], family.people[id], first_tries(self, id, at))
     }

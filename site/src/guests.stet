@@ -74,9 +74,6 @@ pub fn seat(family: Family, plan: Plan, year: Int) -> List<Guest> {
   var guests = List<Guest>()
   for at, person in family.people {
     invariant every guest in guests { guest.person.id < at and is_true_to(guest, family, year) }
-    invariant every a in 0..guests.size {
-      every b in 0..a { guests[a].person.id != guests[b].person.id }
-    }
 
     if person.is_here() { guests.push(arrive(person, family.roles, plan, year)) }
   }

@@ -92,6 +92,11 @@ pub fn Plan.fitted(self, family: Family, year: Int) -> Plan {
   }
 
   for person in family.here() {
+    // The jobs that are kept so far were all asked for, and suit their workers.
+    invariant every id, job in fitted.jobs {
+      id < family.people.size and @jobs.get(id) == job and suits(job, year - family.people[id].born)
+    }
+
     if not fitted.seating.has(person.id) { seat_newcomer(edit fitted.seating, person) }
 
     age = person.age_in(year)

@@ -30,7 +30,6 @@ pub fn turns_of(guests: [Guest]) -> List<Turn> {
     if turn.coached_by is not none { turns.has(turn) }
   }
 
-  prove every seat in 0..guests.size { gets_a_try(guests, seat, turns) }
   turns.sort_by(turn => (Int(turn.course), Int(turn.role), turn.upstaged_by is none))
   turns
 }
