@@ -3,7 +3,8 @@ import ./sample { played_carelessly, played_with_mentors }
 import ./visits { quiz_years }
 
 test "a whole game keeps the table within bounds, and the names apart" {
-  chronicle = played_carelessly(u32(each(0..40)))
+  seed = u32(each(0..40))
+  chronicle = if each(false, true) { played_with_mentors(seed) } else { played_carelessly(seed) }
   expect chronicle.evenings.map(evening => evening.dinner.year) == List.filled_by(36, i => 1964 + i)
   expect chronicle.evenings.all(evening => 4 <= evening.dinner.guests.size <= years.most_seats)
 

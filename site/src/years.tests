@@ -1,9 +1,10 @@
 import ./chronicle { Chronicle }
 import ./plan { Plan }
-import ./sample { played_carelessly }
+import ./sample { played_carelessly, played_with_mentors }
 
 test "couples move together, no child is left behind, and only a single adult marries" {
-  chronicle = played_carelessly(u32(each(0..40)))
+  seed = u32(each(0..40))
+  chronicle = if each(false, true) { played_with_mentors(seed) } else { played_carelessly(seed) }
   people = chronicle.family.people
   for evening in chronicle.evenings {
     dinner = evening.dinner
@@ -41,4 +42,14 @@ test "someone who grew up without a role is likelier to move away" {
   }
 
   expect has_had_the_chance
+}
+
+test "a mentor who has handed a role down is as likely to move as anyone without one" {
+  // Umar is 55 in 1990, and the family can spare him.
+  var family = Chronicle(1, List.filled(26, Plan {})).family
+  (umar, hugo) = (4, 5)
+  without = chance_of_moving(family, Person { ..family.people[umar], role: none }, 1990)
+  expect chance_of_moving(family, family.people[umar], 1990) < without
+  expect family.hand_down(:joker, umar, hugo)
+  expect chance_of_moving(family, family.people[umar], 1990) == without
 }
