@@ -4,12 +4,12 @@
 import codec
 import sha256
 import test_tabs { css, open_tab }
-import ./captions
+import ./captions { Caption }
 import ./chronicle { Chronicle, Evening }
 import ./family { Person }
 import ./memory { Memory }
 import ./plan { Plan }
-import ./sample { played_carelessly }
+import ./sample { played_carelessly, played_with_mentors }
 import ./visits { piano_years }
 
 test "a saved game replays to the same family" {
@@ -125,18 +125,37 @@ test "the pinned games have the same news, seats, turns, tokens and crowns at ev
   expect fingerprint(evenings) == "16c10c3a046acf80"
 }
 
+// Each year's captions: those under the photograph, and then each person's.
+fn all_captions(game: Chronicle) -> List<(Int, Caption)> {
+  memories = game.family.people.map(person => Memory(game, person.id))
+  var found = List<(Int, Caption)>()
+  for year in 1964..=1999 {
+    written = captions.notable(memories, year) + memories.filter_map(x => captions.caption(x, year))
+    found.append(written.map(it => (year, copy it)))
+  }
+
+  found
+}
+
+fn describe_captions(written: [(Int, Caption)]) -> List<Text> {
+  written.map(((year, it)) => "{year} {it.subject} {it.note.name} {it.text}")
+}
+
 // A change of wording fails this test and not the two above.
 test "the pinned games have the same captions, for everyone and for each person" {
   set_time_limit(2m)
-  var lines = List<Text>()
-  for game in pinned_games() {
-    memories = game.family.people.map(person => Memory(game, person.id))
-    for year in 1964..=1999 {
-      written =
-        captions.notable(memories, year) + memories.filter_map(x => captions.caption(x, year))
-      lines.append(written.map(it => "{year} {it.subject} {it.note.name} {it.text}"))
-    }
-  }
+  written = pinned_games().flat_map(all_captions)
+  expect fingerprint(describe_captions(written)) == "b8bea9e672b6cbcc"
+}
 
-  expect fingerprint(lines) == "b8bea9e672b6cbcc"
+test "twelve games with mentors have the same people, dinners and captions" {
+  set_time_limit(2m)
+  games = List.filled_by(12, seed => played_with_mentors(u32(seed)))
+  expect fingerprint(games.flat_map(game => game.family.people.map(describe_person)))
+    == "b6d7cc7f855c006b"
+  expect fingerprint(games.flat_map(game => game.evenings.map(describe_evening)))
+    == "8a74d669a1bce3ee"
+
+  written = games.flat_map(all_captions)
+  expect fingerprint(describe_captions(written)) == "41fca992936e56ae"
 }
