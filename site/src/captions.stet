@@ -51,6 +51,10 @@ pub fn caption(memory: Memory, year: Int) -> Caption? {
   }
 
   sentences.append(own.filter_map(moment => absence(moment, sentences.is_empty())))
+
+  // This leaves the note alone, since that decides whose captions go under the photograph.
+  for won in children_crowned(memory, year) { share_in(won, memory, edit sentences) }
+
   if sentences.is_empty() { return none }
   Caption { subject: memory.owner, text: sentences.join(" "), note }
 }
@@ -178,6 +182,34 @@ fn teaching(tonight: [Moment], owner: Id) -> (Text, Note)? {
   won = tries(coached).first_where(it => it.deed.is_triumph) else return (told, :effort)
   mentor = (try won.deed.lesson).mentor
   ("{told} {wording.handing_down(mentor.name, won.deed.role, won.who.name)}", :turning_point)
+}
+
+// The turns with which a person saw their children win a role at one dinner, in order.
+fn children_crowned(memory: Memory, year: Int) -> List<Try> {
+  theirs = memory.moments.filter(it => it.year == year and memory.children.has(it.who.id))
+  tries(theirs).filter(it => it.deed.is_triumph)
+}
+
+// The first turn that a person saw this child take in this role, if it was at an earlier dinner.
+fn first_seen(memory: Memory, won: Try) -> Try? {
+  earlier = memory.moments.filter(it => it.year < won.year and it.who.id == won.who.id)
+  tries(earlier).filter(it => it.deed.role == won.deed.role).min_by(it => it.year)
+}
+
+// Adds a child's crowning to their parent's caption.
+fn share_in(won: Try, parent: Memory, edit sentences: List<Text>) {
+  child = won.who
+
+  // A parent who handed the role down has already said so.
+  if won.deed.lesson?.mentor.id != parent.owner {
+    whose = "{parent.name}'s {wording.offspring(child.gender)}"
+    sentences.push("{whose} {child.name} was now the family's {noun(won.deed.role)}.")
+  }
+
+  first = first_seen(parent, won) else return
+  told = bit(first.who, first.deed).told
+  recalled = if sentences.any(it => it.contains(told)) { "was {first.who.age}" } else { told }
+  sentences.push("{parent.name} thought back to {first.year}, when {child.name} {recalled}.")
 }
 
 fn aside(other: Try) -> Text {

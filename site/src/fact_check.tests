@@ -26,6 +26,10 @@ type Topic =
   | lesson_had
   | lesson_given
   | handing_down
+  | son_crowned
+  | daughter_crowned
+  | deed_recalled
+  | age_recalled
   | crowning
   | crowning_the_same_way
   | as_holder
@@ -284,6 +288,38 @@ fn lesson_passages(guest: Guest, seen: [Sight], before: [List<Sight>]) -> List<P
   found
 }
 
+// What has to end a caption, for each child that its subject saw crowned. `watched` has all the
+// turns that they saw at earlier dinners, and `so_far` has the rest of the caption.
+fn parent_passages(parent: Person, seen: [Sight], watched: [Sight], so_far: Str) -> List<Passage> {
+  var found = List<Passage>()
+  for now in seen {
+    child = now.who.person
+    if not (now.is_triumph and child.parents.has(parent.id)) { continue }
+
+    if now.mentor != parent.name {
+      is_girl = child.gender == :female
+      whose = "{parent.name}'s {if is_girl { "daughter" } else { "son" }}"
+      found.push(Passage {
+        topic: if is_girl { :daughter_crowned } else { :son_crowned },
+        text: "{whose} {child.name} was now the family's {now.role.name}.",
+      })
+    }
+
+    then =
+      watched.first_where(it => it.who.person.id == child.id and it.role == now.role) else continue
+    opening = "{parent.name} thought back to {then.year}, when {child.name}"
+    found.push(
+      if so_far.contains(then.told) or found.any(it => it.text.contains(then.told)) {
+        Passage { topic: :age_recalled, text: "{opening} was {then.year - child.born}." }
+      } else {
+        Passage { topic: :deed_recalled, text: "{opening} {then.told}." }
+      }
+    )
+  }
+
+  found
+}
+
 fn guest_at(evening: Evening, id: Id) -> Guest? {
   evening.dinner.guests.first_where(guest => guest.person.id == id)
 }
@@ -358,7 +394,7 @@ fn check_album(game: Chronicle) -> Set<Topic> {
   sights = game.evenings.map(sights_of)
   for person in game.family.people {
     memory = Memory(game, person.id)
-    var past = List<Sight>()
+    var past = List<Sight>(), watched = List<Sight>()
     for at, evening in game.evenings {
       caption = captions.caption(memory, evening.dinner.year)
       guest = guest_at(evening, person.id) else {
@@ -376,8 +412,10 @@ fn check_album(game: Chronicle) -> Set<Topic> {
         truths.push(Passage { topic: :bedtime, text })
       }
 
-      (used, untrue) = read_caption(caption?.text else "", truths)
-      expect untrue == ""
+      // Nothing else is left but a parent's share in the crownings, all of it and in order.
+      (used, rest) = read_caption(caption?.text else "", truths)
+      ending = parent_passages(person, seen, watched, used.map(it => copy it.text).join(" "))
+      expect rest == ending.map(it => copy it.text).join(" ")
       expect caption is none or caption?.subject == person.id
 
       // An empty caption has no lies either, so these say what can't be left out.
@@ -393,8 +431,9 @@ fn check_album(game: Chronicle) -> Set<Topic> {
       // A routine caption would be left out from under the photograph.
       expect lessons.is_empty() or caption?.note != :routine
 
-      for passage in used { topics.add(passage.topic) }
+      for passage in used + ending { topics.add(passage.topic) }
       past.append(own)
+      watched.append(seen)
     }
   }
 

@@ -5,9 +5,16 @@ import ./family { Family, Id }
 import ./moments { Moment, happened, tells_of_turn }
 import ./years
 
-pub type Memory { pub readonly owner: Id, pub readonly moments: List<Moment> }
+// Besides what they saw, a person knows their own name and who their children are.
+pub type Memory {
+  pub readonly owner: Id,
+  pub readonly name: Text,
+  pub readonly children: List<Id>,
+  pub readonly moments: List<Moment>,
+}
 
 pub fn Memory.new(chronicle: Chronicle, owner: Id) -> Memory {
+  require owner < chronicle.family.people.size
   claim result.owner == owner
   claim every moment in result.moments {
     any evening in chronicle.evenings {
@@ -25,7 +32,8 @@ pub fn Memory.new(chronicle: Chronicle, owner: Id) -> Memory {
 
   var seen = List<Moment>()
   for evening in chronicle.evenings { seen.append(witnessed(evening, chronicle.family, owner)) }
-  Memory { owner, moments: seen }
+  children = chronicle.family.children_of(owner).map(child => child.id)
+  Memory { owner, name: chronicle.family.people[owner].name, children, moments: seen }
 }
 
 fn witnessed(evening: Evening, family: Family, owner: Id) -> List<Moment> {

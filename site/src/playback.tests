@@ -118,7 +118,11 @@ test "a crown is handed down with the turn that wins it, and the photograph tell
   if each(false, true) { tab.click("Album") }
   shown = tab.texts(css("[data-year='1968'] figcaption p"))
   expect shown.any(it => it.ends_with("Now Hugo was the family's scholar, as Walt had been."))
-  expect shown.any(it => it.ends_with("Walt handed the scholar's crown to Hugo."))
+  expect shown.any(
+    it => it.ends_with(
+      "Walt handed the scholar's crown to Hugo. Walt thought back to 1964, when Hugo disqualified the whole table from the quiz."
+    )
+  )
   expect tab.count(css("[data-year='1968'] [data-name=Hugo] .crown.role-scholar")) == 1
   expect tab.count(css("[data-year='1968'] [data-name=Walt] .crown")) == 0
 }

@@ -141,11 +141,25 @@ fn describe_captions(written: [(Int, Caption)]) -> List<Text> {
   written.map(((year, it)) => "{year} {it.subject} {it.note.name} {it.text}")
 }
 
+// The captions as they were before parents shared in a crowning, which was added to their ends.
+fn before_parents_shared(written: [(Int, Caption)]) -> List<(Int, Caption)> {
+  written.filter_map(((year, it)) => {
+    var kept = it.text.replace(". ", ".\n").split('\n').list()
+    while kept.last() is some(last)
+        and ["'s son ", "'s daughter ", " thought back to "].any(words => last.contains(words)) {
+      _ = kept.pop()
+    }
+
+    if kept.is_empty() { none } else { (year, Caption { ..it, text: kept.join(" ") }) }
+  })
+}
+
 // A change of wording fails this test and not the two above.
 test "the pinned games have the same captions, for everyone and for each person" {
   set_time_limit(2m)
   written = pinned_games().flat_map(all_captions)
-  expect fingerprint(describe_captions(written)) == "b8bea9e672b6cbcc"
+  expect fingerprint(describe_captions(written)) == "af19853943de2366"
+  expect fingerprint(describe_captions(before_parents_shared(written))) == "b8bea9e672b6cbcc"
 }
 
 test "twelve games with mentors have the same people, dinners and captions" {
@@ -157,5 +171,6 @@ test "twelve games with mentors have the same people, dinners and captions" {
     == "8a74d669a1bce3ee"
 
   written = games.flat_map(all_captions)
-  expect fingerprint(describe_captions(written)) == "41fca992936e56ae"
+  expect fingerprint(describe_captions(written)) == "5343b35996b78d42"
+  expect fingerprint(describe_captions(before_parents_shared(written))) == "41fca992936e56ae"
 }

@@ -82,6 +82,11 @@ pub table they(gender: Gender) -> Str {
   :male   => "He"
 }
 
+pub table offspring(gender: Gender) -> Str {
+  :female => "daughter"
+  :male   => "son"
+}
+
 table their(gender: Gender) -> Str {
   :female => "her"
   :male   => "his"
