@@ -37,7 +37,7 @@ pub view ChildCard(guest: Guest, seat: Seat) {
         <ProspectLine prospect={prospect} guest={guest}/>
       }
     </ul>
-    <Progress child={person}/>
+    <Progress guest={guest}/>
     <Pulls child={person}/>
   </li>
 }
@@ -118,9 +118,9 @@ view ProspectLine(prospect: Prospect, guest: Guest) {
   </li>
 }
 
-view Progress(child: Person) {
-  for role in outlook.within_reach(game.history.family, child) {
-    tokens = child.tokens_for(role)
+view Progress(guest: Guest) {
+  for role in outlook.within_reach(game.history.family, guest) {
+    tokens = guest.person.tokens_for(role)
     <label class="progress role-{role.name}">
       <span>{role.label}</span>
       <progress max={tokens_for_a_role} value={tokens}></progress>

@@ -67,10 +67,13 @@ pub fn lesson(guests: [Guest], seat: Seat) -> Forecast? {
   Forecast { is_lesson: false, text: "No lesson, since {reason}." }
 }
 
-// The free roles that a child has won tokens for, with the most tokens first.
-pub fn within_reach(family: Family, child: Person) -> List<Role> {
-  started = family.roles.filter(role => family.has_room_for(role) and child.tokens_for(role) > 0)
-  started.sorted_by(role => -child.tokens_for(role))
+// The roles that a child has won tokens for and that are free or their mentor's, with the most
+// tokens first.
+pub fn within_reach(family: Family, guest: Guest) -> List<Role> {
+  child = guest.person
+  taught = family.people.first_where(person => person.id == guest.mentor)?.role
+  open = family.roles.filter(role => family.has_room_for(role) or role == taught)
+  open.filter(role => child.tokens_for(role) > 0).sorted_by(role => -child.tokens_for(role))
 }
 
 // The family's roles, from the one that most appeals to a child to the one that least does.

@@ -160,6 +160,38 @@ test "a role that's handed down ends the pair and the mentoring, unless it's tak
     == ["No mentor", "Priya (peacemaker)", "Umar (joker)", "Mabel (helper)"]
 }
 
+fn bars(tab: BrowserTab, name: Str) -> List<Text> {
+  tab.texts(css(".child[data-name={name}] .progress"))
+}
+
+test "a pupil has a bar for their mentor's role, for as long as they're a pair" {
+  tab = open_game(quiz_years(1))
+  expect bars(tab, "Hugo") == ["Scholar 6 of 18"]
+  expect tab.attribute(css("[data-name=Hugo] progress"), "value") == "6"
+
+  // The bar doesn't depend on there being a lesson tonight.
+  tab.type("Baste the bird", "Walt")
+  expect bars(tab, "Hugo") == ["Scholar 6 of 18"]
+
+  // As with a free role, there's no bar until a token has been won.
+  tab.type("Mentor for Gus", "Walt")
+  expect bars(tab, "Hugo") == [] and bars(tab, "Gus") == []
+}
+
+test "a mentor's role is ranked among the free ones" {
+  var plans = quiz_years(3)
+  plans[0].assign(5, :debate)
+  expect bars(open_game(plans), "Hugo") == ["Rebel 10 of 18", "Scholar 8 of 18"]
+}
+
+test "a pupil's bar can be full before the fifth lesson, and goes with the crowning" {
+  tab = open_game(quiz_years(4))
+  expect bars(tab, "Hugo") == ["Scholar 29 of 18"]
+  tab.click("Serve dinner")
+  tab.reload()
+  expect bars(tab, "Hugo") == []
+}
+
 test "the arrow keys can pass over a mentor who's already taken" {
   tab = open_tab("/")
   tab.type("Mentor for Hugo", "Walt")
