@@ -186,14 +186,51 @@ fn teaching(tonight: [Moment], owner: Id) -> (Text, Note)? {
 
 // The turns with which a person saw their children win a role at one dinner, in order.
 fn children_crowned(memory: Memory, year: Int) -> List<Try> {
+  claim every won in result {
+    has_seen(memory, won)
+      and won.year == year
+      and won.deed.is_triumph
+      and memory.children.has(won.who.id)
+  }
+
+  // None that they saw is left out.
+  claim every it in memory.moments {
+    if it.year == year
+        and memory.children.has(it.who.id)
+        and it.what is :deed(deed)
+        and deed.is_triumph {
+      result.has(Try { year, who: it.who, deed })
+    }
+  }
+
   theirs = memory.moments.filter(it => it.year == year and memory.children.has(it.who.id))
   tries(theirs).filter(it => it.deed.is_triumph)
 }
 
 // The first turn that a person saw this child take in this role, if it was at an earlier dinner.
 fn first_seen(memory: Memory, won: Try) -> Try? {
+  claim if result is some(first) {
+    has_seen(memory, first)
+      and first.who.id == won.who.id
+      and first.deed.role == won.deed.role
+      and first.year < won.year
+  }
+
+  // They saw no such turn before that year, or before tonight if there's none to recall.
+  claim every it in memory.moments {
+    if it.who.id == won.who.id and it.what is :deed(deed) and deed.role == won.deed.role {
+      it.year >= (result?.year else won.year)
+    }
+  }
+
   earlier = memory.moments.filter(it => it.year < won.year and it.who.id == won.who.id)
   tries(earlier).filter(it => it.deed.role == won.deed.role).min_by(it => it.year)
+}
+
+spec fn has_seen(memory: Memory, turn: Try) -> Bool {
+  any it in memory.moments {
+    it.year == turn.year and it.who == turn.who and it.what == :deed(turn.deed)
+  }
 }
 
 // Adds a child's crowning to their parent's caption.

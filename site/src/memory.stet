@@ -15,7 +15,12 @@ pub type Memory {
 
 pub fn Memory.new(chronicle: Chronicle, owner: Id) -> Memory {
   require owner < chronicle.family.people.size
-  claim result.owner == owner
+  claim result.owner == owner and result.name == chronicle.family.people[owner].name
+  claim every id: Id {
+    result.children.has(id)
+      == (chronicle.family.people.get(id) is some(child) and child.parents.has(owner))
+  }
+
   claim every moment in result.moments {
     any evening in chronicle.evenings {
       was_present(owner, evening, moment) and happened(moment, evening, chronicle.family)
