@@ -59,3 +59,58 @@ A save below is the text under the key "family" in the browser's storage.
   full album. That album opens in under 0.2 seconds.
 
 I tried no browser but Chromium, and no dragging or screen reader.
+
+## 2027-01-09, at 09291c5
+
+A second look at the same code, where the review above didn't go. Two more bugs, both seen in the
+released page in Chromium. The two above are still open.
+
+### Bugs, worst first
+
+1. **A printed album has no photographs in it.**
+   - Input: serve one dinner, open Album, and print it with the browser's default settings, which leave
+     "Background graphics" off. I printed to PDF with DevTools' `Page.printToPDF`, and read the PDF.
+   - Right answer: the portrait and its year, above the captions. Printing is the only way to keep an
+     album, and "New family" says that it "will be gone for good. Print it first if you'd like to keep it."
+   - What it did: each photograph is an empty white frame, with no picture and no year. Only the captions
+     print. It's the same for a full album of 36, when following one person, and in dark mode. Nothing on
+     the page warns of it.
+   - With "Background graphics" on, the pictures print. They also show when print styles are only
+     emulated on the screen, so a check has to look at a real PDF.
+
+2. **In a short window, a playing dinner keeps scrolling its narration and buttons out of sight.**
+   - Input: a phone held sideways (844 by 340), or a window of 640 by 400, which is a laptop zoomed to
+     200%. Serve dinner, and scroll down to read the narration or to reach Pause.
+   - Right answer: the page stays where the player put it, so that they can read each turn and pause it.
+   - What it did: at the next turn, within three seconds, the page jumps back up, by 172 pixels on the
+     phone. The narration is cut off after its first line, and Pause and Next are below the screen.
+     Pausing doesn't help, since a tap on Next scrolls Next itself away. An upright phone is fine.
+
+### For the owner to decide
+
+- **Should a role that a child has won be said to have "barely caught on"?** With seed 11 and 32 empty
+  plans, Cleo's caption for 1994 ends "Now Cleo was the family's helper." Her next begins "Being helpful
+  had barely caught on", while she still holds the role. That follows README.md's rule, which looks at
+  one evening. It happens in 3 of 60 families whose plans were left alone.
+- **Should a paused dinner keep its place?** Pause it, step through a few turns, open Album and come
+  back. It starts again from "Everybody sits down", and is playing.
+- **Should a screen reader be told who's who in the family tree?** Each person's button is named only
+  "Follow Gus through the album", with no age or role, and the lines between relatives are hidden.
+- **Should the ledger's "Playing" column sort by the alphabet?** It gives Joker, Scholar, Helper,
+  Peacemaker, which is the order of the courses. "Who" sorts by the alphabet.
+
+### What I tried
+
+- **Seating:** 30 mouse drags at a table of 14, drops off the table, Escape, the keys, a finger's drag and
+  taps on a phone, and serving dinner in the middle of a move, from this tab and from another.
+- **Stale screens:** 118 random plans, made with the page's own controls, each compared with a freshly
+  loaded tab. Some were served and taken back, and compared again. None differed.
+- **The cards' forecasts:** 456 of them, checked against the ledger of the dinner that followed. All held.
+- **Unreadable saves:** six kinds, with the notice through reloads, a second loss, and a tab that's open
+  at the time. All went as README.md says.
+- **Captions:** everyone's in 120 games, half of them with random plans, searched for a year that
+  contradicts the one before.
+- **The rest:** the tree of a family of 19, the ledger on a phone, forced colors, the names and focus that
+  a screen reader would get, and a dialog left open while a dinner ends.
+
+I tried no browser but Chromium. The phones were emulated, and I used no real printer or screen reader.
