@@ -48,31 +48,34 @@ async function photographsIn(png) {
   return found
 }
 
-async function click(tab, label) {
-  const isFound = await poll(() => tab.run(label => {
-    const button = [...document.querySelectorAll('button')].find(it => it.textContent.trim() === label)
-    button?.click()
-    return button !== undefined
-  }, label))
-
-  assert(isFound, `there's no "${label}" button`)
-}
-
-// Opens the Marlowes after this many dinners.
-async function openGame({ site, open }, dinners) {
+// Opens the Marlowes' album after this many dinners, following one of them or else everyone.
+async function openAlbum({ site, open }, dinners, follow) {
   const first = await open(site, 1280, 800)
   await first.run(saved => localStorage.setItem('family', saved), JSON.stringify({ plans: Array(dinners).fill({}) }))
   await first.close()
-  return open(site, 1280, 800)
+
+  const tab = await open(site, 1280, 800)
+  const isOpen = await poll(() => tab.run(name => {
+    Array.from(document.querySelectorAll('button')).find(it => it.textContent === 'Album')?.click()
+    const list = document.querySelector('select[aria-label=Follow]')
+    if (!list) return false
+    list.value = name
+    list.dispatchEvent(new Event('change', { bubbles: true }))
+    return name === '' || document.querySelector('.life') !== null
+  }, follow))
+
+  assert(isOpen, "the album didn't open")
+  return tab
 }
 
-async function expectPrinted({ folder, open }, tab, printBackground, expected, name) {
+// Returns the photographs that can be seen on paper.
+async function print({ folder, open }, tab, printBackground, expected) {
   const pdf = Buffer.from((await tab.send('Page.printToPDF', { printBackground })).data, 'base64')
   const file = join(folder, 'printed.pdf')
   writeFileSync(file, pdf)
   const sheets = pdf.toString('latin1').match(/\/Type \/Page\b/g).length
 
-  // The viewer doesn't say when it has drawn the sheets.
+  // The viewer doesn't say when it has drawn the sheets, so this waits a while for what's expected.
   const viewer = await open(`file://${file}#toolbar=0&zoom=50`, viewerWidth, sheets * sheetHeight)
   const printed = await poll(
     async () => tab.run(photographsIn, (await viewer.send('Page.captureScreenshot')).data),
@@ -80,11 +83,34 @@ async function expectPrinted({ folder, open }, tab, printBackground, expected, n
   )
 
   await viewer.close()
-  assert.deepEqual(printed, expected, `${name} printed ${JSON.stringify(printed)}`)
+  return printed
 }
 
+const printouts = [
+  { name: 'the first album', dinners: 1, photographs: 1 },
+  { name: "Mabel's album", dinners: 1, follow: 'Mabel', photographs: 1 },
+  { name: 'an album in dark mode', dinners: 1, scheme: 'dark', photographs: 1 },
+  { name: 'a full album', dinners: 36, photographs: 36 },
+  { name: "Leo's album in dark mode", dinners: 36, follow: 'Leo', scheme: 'dark', photographs: 14 },
+]
+
 await withChromium(async chromium => {
-  const tab = await openGame(chromium, 1)
-  await click(tab, 'Album')
-  await expectPrinted(chromium, tab, false, [{ hasYear: true, hasCaptions: true }], 'the first album')
+  for (const { name, dinners, follow = '', scheme = 'light', photographs } of printouts) {
+    const tab = await openAlbum(chromium, dinners, follow)
+    await tab.send('Emulation.setEmulatedMedia', { features: [{ name: 'prefers-color-scheme', value: scheme }] })
+
+    // The paper has to have just what the screen has.
+    const shown = await tab.run(() => [...document.querySelectorAll('.photograph')].map(figure => ({
+      hasYear: true,
+      hasCaptions: figure.querySelector('figcaption p') !== null,
+    })))
+
+    assert.equal(shown.length, photographs, name)
+    for (const hasBackgrounds of [false, true]) {
+      const printed = await print(chromium, tab, hasBackgrounds, shown)
+      assert.deepEqual(printed, shown, `${name}, with backgrounds ${hasBackgrounds ? 'on' : 'off'}, printed ${JSON.stringify(printed)}`)
+    }
+
+    await tab.close()
+  }
 })
