@@ -7,5 +7,7 @@
 
 @media print {
   .pages { display: block; padding: 0; background: none }
-  .pages :global(.photograph) { margin-bottom: 2rem }
+
+  /* The padding keeps a tilted print's top corner off the sheet before. */
+  .pages :global(.photograph) { margin-bottom: 1.5rem; padding-top: .5rem }
 }

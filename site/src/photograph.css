@@ -4,6 +4,9 @@
 .print { position: relative; padding: .7rem .7rem 0; background: var(--paper); box-shadow: 0 2px 8px #0004; rotate: -.5deg }
 .photograph:nth-of-type(even) .print { rotate: .5deg }
 .print::after {
+  /* A browser that leaves out backgrounds would print this box solid white, over the picture. */
+  -webkit-print-color-adjust: exact;
+  print-color-adjust: exact;
   content: "";
   position: absolute;
   inset: -3px;
