@@ -135,3 +135,24 @@ test "the speech bubble is over the speaker" {
   (bubble, hugo) = (tab.bounding_box(css(".bubble")), tab.bounding_box(css("[data-name=Hugo]")))
   expect hugo.x < bubble.x + bubble.width / 2.0 < hugo.x + hugo.width
 }
+
+fn scrolled(tab: BrowserTab) -> F64 { -tab.bounding_box(css("#top")).y }
+
+test "in a short window, the narration and its buttons stay where they were scrolled to" {
+  (width, height) = each((844, 340), (640, 400))
+  tab = open_tab("/")
+  tab.resize(width, height)
+  tab.click("Serve dinner")
+  wait(1.5s)
+  tab.scroll_by(css(".heading"), 0.0, 1000.0)
+  before = scrolled(tab)
+  expect before > 100.0
+
+  for speaker in ["Walt", "Mabel", "Priya"] {
+    if each(false, true) { tab.click("Next") } else { wait(3s) }
+    expect narration(tab).starts_with(speaker) and scrolled(tab) == before
+    for box in tab.bounding_boxes(css(".narration, .playback button")) {
+      expect box.y >= 0.0 and box.y + box.height <= F64(height)
+    }
+  }
+}
