@@ -1,5 +1,7 @@
 import test_tabs { BrowserTab, css, open_tab, wait }
-import ./visits { open_game, piano_years, quiz_years }
+import ./chronicle { Chronicle }
+import ./sample { played_busily }
+import ./visits { open_game, piano_years, plan_of, quiz_years }
 
 with test_tabs
 
@@ -153,6 +155,56 @@ test "in a short window, the narration and its buttons stay where they were scro
     expect narration(tab).starts_with(speaker) and scrolled(tab) == before
     for box in tab.bounding_boxes(css(".narration, .playback button")) {
       expect box.y >= 0.0 and box.y + box.height <= F64(height)
+    }
+  }
+}
+
+// A handing down has the longest narration, and the fullest table has the widest room.
+type Sample = handing_down | fullest_table
+
+// Serves a dinner and pauses it before the first turn, and returns who takes each turn.
+fn serve_paused(sample: Sample, width: Int, height: Int) -> (BrowserTab, List<Text>) {
+  (seed, history, at) = match sample {
+    :handing_down => (u32(1), Chronicle(1, quiz_years(5)), 4)
+    :fullest_table => (u32(13), played_busily(13), 17)
+  }
+
+  plans = history.evenings.map(evening => plan_of(evening.dinner))
+  tab = open_game(plans[..at], seed: seed, next: plans[at])
+  tab.resize(width, height)
+  tab.set_reduced_motion(true)
+  tab.click("Serve dinner")
+  tab.click("Pause")
+  dinner = history.evenings[at].dinner
+  expect sample != :fullest_table or dinner.guests.size == 14
+  (tab, dinner.turns.map(turn => copy dinner.guests[turn.seat].person.name))
+}
+
+// At the very foot of the page, it would also move if a turn's narration made it shorter.
+test "no turn moves the page up or down, wherever it's scrolled to" {
+  set_time_limit(3m)
+  (width, height) = each((844, 340), (640, 400), (568, 200), (320, 480))
+  (tab, speakers) = serve_paused(each(Sample.all), width, height)
+  from_foot = each(0.0, 40.0, 1000.0)
+  for speaker in speakers {
+    tab.focus("Next")
+    tab.scroll_by(css("body"), 0.0, 1000.0)
+    tab.scroll_by(css("body"), 0.0, -from_foot)
+    before = scrolled(tab)
+    tab.fire_event("Next", "click")
+    expect narration(tab).starts_with(speaker) and scrolled(tab) == before
+  }
+}
+
+test "on a narrow screen, each speaker and their bubble slide into view" {
+  set_time_limit(2m)
+  (tab, speakers) = serve_paused(each(Sample.all), each(320, 390, 640), 800)
+  for speaker in speakers {
+    tab.click("Next")
+    stage = tab.bounding_box(css("#stage"))
+    for target in [".bubble", ".sitter[data-name={speaker}]"] {
+      box = tab.bounding_box(css(target))
+      expect stage.x <= box.x and box.x + box.width <= stage.x + stage.width
     }
   }
 }
