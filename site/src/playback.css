@@ -11,7 +11,6 @@
   border-radius: 1em;
   background: white;
   font: calc(19 * var(--unit)) / 1.2 var(--font-heading);
-  scroll-margin-inline: 3rem;
 }
 
 .bubble::after {
@@ -29,9 +28,12 @@
 .courses li { margin: 0; padding-bottom: .15rem; border-bottom: 3px solid transparent }
 .courses [aria-current] { border-color: var(--primary); color: var(--foreground) }
 
-.narration { display: grid; flex: 1 1 20rem; align-content: center; gap: .4rem; min-height: 5.5rem }
-.narration p { margin: 0; font: 1.3rem / 1.3 var(--font-heading) }
-.narration .lesson { font-size: 1.1rem }
+/* The words start higher or lower with each turn, and the browser mustn't scroll to follow them. */
+.telling { display: grid; flex: 1 1 20rem; min-height: 5.5rem; overflow-anchor: none }
+.narration, .spacer { display: grid; grid-area: 1 / 1; align-content: center; gap: .4rem }
+.spacer { visibility: hidden }
+.telling p { margin: 0; font: 1.3rem / 1.3 var(--font-heading) }
+.telling .lesson { font-size: 1.1rem }
 .won { color: var(--muted-foreground) }
 strong { color: var(--primary-text) }
 

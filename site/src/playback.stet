@@ -43,8 +43,9 @@ pub view Playback(evening: Evening, on.finish) {
   task follow_speaker {
     restart on @at
 
-    await next_draw()
-    Window.scroll_into_view("bubble")
+    turn = @at else return
+    seats = @dinner.guests.size
+    stage.slide_to(seat_x(@dinner.turns[turn].seat, seats), seats)
   }
 
   <Stage tableau={@picture} label="The family at dinner">
@@ -58,11 +59,17 @@ pub view Playback(evening: Evening, on.finish) {
         </li>
       }
     </ol>
-    <div class="narration" role="status">
-      if @at is some(turn) {
-        <Narration moment={moments.of_turn(evening, turn)}/>
-      } else {
-        <p>"Everybody sits down."</p>
+    <div class="telling">
+      <div class="narration" role="status">
+        if @at is some(turn) {
+          <Narration moment={moments.of_turn(evening, turn)}/>
+        } else {
+          <p>"Everybody sits down."</p>
+        }
+      </div>
+      // These keep room for the longest turn, since a page that shrinks at its foot has to scroll.
+      for turn in 0..@dinner.turns.size {
+        <div class="spacer"><Narration moment={moments.of_turn(evening, turn)}/></div>
       }
     </div>
     <div class="row">
@@ -85,7 +92,6 @@ view Bubble(evening: Evening, at: Size) {
   x = seat_x(evening.dinner.turns[at].seat, evening.dinner.guests.size)
 
   <p
-    id="bubble"
     class="bubble role-{deed.role.name}"
     style.--x={x}
     style.--tail={14 + head_height(age_of_adulthood) - head_height(moment.who.age)}

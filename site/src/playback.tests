@@ -142,6 +142,7 @@ fn scrolled(tab: BrowserTab) -> F64 { -tab.bounding_box(css("#top")).y }
 
 test "in a short window, the narration and its buttons stay where they were scrolled to" {
   (width, height) = each((844, 340), (640, 400))
+  is_pressed = each(false, true)
   tab = open_tab("/")
   tab.resize(width, height)
   tab.click("Serve dinner")
@@ -151,7 +152,7 @@ test "in a short window, the narration and its buttons stay where they were scro
   expect before > 100.0
 
   for speaker in ["Walt", "Mabel", "Priya"] {
-    if each(false, true) { tab.click("Next") } else { wait(3s) }
+    if is_pressed { tab.click("Next") } else { wait(3s) }
     expect narration(tab).starts_with(speaker) and scrolled(tab) == before
     for box in tab.bounding_boxes(css(".narration, .playback button")) {
       expect box.y >= 0.0 and box.y + box.height <= F64(height)
@@ -172,7 +173,6 @@ fn serve_paused(sample: Sample, width: Int, height: Int) -> (BrowserTab, List<Te
   plans = history.evenings.map(evening => plan_of(evening.dinner))
   tab = open_game(plans[..at], seed: seed, next: plans[at])
   tab.resize(width, height)
-  tab.set_reduced_motion(true)
   tab.click("Serve dinner")
   tab.click("Pause")
   dinner = history.evenings[at].dinner
@@ -199,6 +199,7 @@ test "no turn moves the page up or down, wherever it's scrolled to" {
 test "on a narrow screen, each speaker and their bubble slide into view" {
   set_time_limit(2m)
   (tab, speakers) = serve_paused(each(Sample.all), each(320, 390, 640), 800)
+  tab.set_reduced_motion(true)
   for speaker in speakers {
     tab.click("Next")
     stage = tab.bounding_box(css("#stage"))
