@@ -187,3 +187,19 @@ test "a photograph has all the captions with news, the most notable first, or el
       == if news.is_empty() { [all[all.size - 1], all[all.size - 2]] } else { news }
   }
 }
+
+test "an unnoticed turn isn't said to have turned heads, silenced the room or made peace" {
+  var walt_washes_up = Plan {}
+  walt_washes_up.assign(walt, :dishes)
+  (seed, plans, name, deed, response) = each(
+    (1, List.filled(1, walt_washes_up), "Alfie", "snow", "look at"),
+    (20, List.filled(6, Plan {}), "Lena", "potatoes", "silenced"),
+    (4, List.filled(1, Plan {}), "Kofi", "grown-ups", "shake hands"),
+  )
+
+  chronicle = Chronicle(u32(seed), plans)
+  person = chronicle.family.people.first_where(it => it.name == name) else panic("they're family")
+  text = caption(Memory(chronicle, person.id), chronicle.year() - 1)?.text else ""
+  expect text.contains(deed) and text.contains(". Nobody looked up.")
+  expect not text.contains(response)
+}

@@ -56,6 +56,15 @@ test "a wish that's noticed but wins nothing gets a glance, in the narration and
   expect tab.texts(css("figcaption p")).has("At 7, shy {told}")
 }
 
+test "the narration doesn't say that anyone looked at the snow when nobody did" {
+  tab = open_tab("/")
+  tab.type("Wash up", "Walt")
+  tab.click("Serve dinner")
+  skip_to(tab, "Alfie")
+  expect narration(tab).ends_with("snow. Nobody looked up.")
+    and not narration(tab).contains("look at")
+}
+
 test "a reload in the middle of dinner keeps that dinner, and the plan carries over" {
   tab = open_tab("/")
   tab.type("Job for Gus", "piano")
