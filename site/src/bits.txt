@@ -12,7 +12,7 @@ scholar | young | named every dinosaur, in order of size | And then there's the 
 scholar | young | spelled “minestrone” without being asked | M, I, N, E…
 scholar | young | counted the peas and announced the result | There are forty-one.
 scholar | older | explained where the fork was invented | Actually, it's Byzantine.
-scholar | older | settled an argument with the encyclopedia | Volume nine. I'll wait.
+scholar | older | cited the encyclopedia by volume and page | Volume nine. I'll wait.
 scholar | older | gave the Latin for everything in the soup | Daucus carota, naturally.
 scholar | job | disqualified the whole table from the quiz | I did say no conferring.
 scholar | job | set a fiendish quiz | Question one: the capital of Mongolia?
@@ -51,7 +51,7 @@ helper | story | told a story and found everyone a footstool first | Is everybod
 cook | young | invented a sauce | It's mostly jam.
 cook | young | produced a tray of gray biscuits | I made them all myself.
 cook | young | guessed the secret in the stuffing | It's apricots, isn't it?
-cook | older | brought potatoes that silenced the room | Goose fat. That's all I'm saying.
+cook | older | brought a dish of perfect roast potatoes | Goose fat. That's all I'm saying.
 cook | older | rescued the bread sauce | It only wants nutmeg.
 cook | older | turned up with a pie nobody had asked for | Oh, it's just a little something.
 cook | job | put something in the gravy and wouldn't say what | You'll never guess.
@@ -64,17 +64,17 @@ rebel | young | came to dinner in rubber boots | These ARE my good shoes.
 rebel | older | took issue with the government, and the gravy | Well, somebody has to say it.
 rebel | older | demanded to know why they always had turkey | But who decided? Who?
 rebel | older | wore something held together with safety pins | It's supposed to look like this.
-rebel | job | turned the debate into a trial of the turkey | I call my first witness.
+rebel | job | opened the debate by putting the turkey on trial | I call my first witness.
 rebel | job | opened the debate by disagreeing with everyone | I put it to you that you're all wrong.
 rebel | job | proposed a motion to abolish bedtime | All those in favor?
 rebel | story | told a story in which the wolf was right | Think of it from the wolf's side.
 peacemaker | young | split the last potato into equal shares | Now everybody gets some.
-peacemaker | young | made two grown-ups shake hands | Say sorry. Properly.
-peacemaker | young | went round the table giving out hugs | You're next.
-peacemaker | older | changed the subject just in time | Hasn't the garden done well?
+peacemaker | young | told two grown-ups to say sorry | Say sorry. Properly.
+peacemaker | young | went round the table offering hugs | You're next.
+peacemaker | older | offered a timely change of subject | Hasn't the garden done well?
 peacemaker | older | found a way for both sides to be right | I think you're saying the same thing.
 peacemaker | older | quietly moved the carving knife out of an argument | Shall I just take that?
-peacemaker | job | gave a toast that ended a sulk | To letting bygones be bygones.
+peacemaker | job | gave a toast to burying the hatchet | To letting bygones be bygones.
 peacemaker | job | gave a toast that left nobody out | To every one of us.
 peacemaker | job | toasted each person's best quality | And as for you, your patience.
 peacemaker | story | told a story in which everyone made up | And they were friends ever after.
@@ -86,13 +86,13 @@ entertainer | older | sang into the soup ladle | ♪ This one's for table one �
 entertainer | older | waltzed round the room with the hat stand | May I have this dance?
 entertainer | job | got the whole chorus out of a piano with no F | ♪ Fa la la … la ♪
 entertainer | job | played the piano | ♪ Everybody, join in! ♪
-entertainer | job | took requests at the piano | ♪ Hum it and I'll find it ♪
+entertainer | job | offered to play any tune on the piano | ♪ Hum it and I'll find it ♪
 entertainer | story | told a story and did all the voices | “WHO goes there?” said the giant.
 dreamer | young | introduced an invisible friend | You're sitting on Gerald.
 dreamer | young | explained how to live on the moon | We'd need quite a long ladder.
 dreamer | young | wondered aloud whether puddings mind | Do you think it knows?
 dreamer | older | laid out a plan to live in a lighthouse | Just imagine the stairs.
-dreamer | older | got everyone to look at the snow | Oh, look. Just look at it.
+dreamer | older | marveled aloud at the snow | Oh, look. Just look at it.
 dreamer | older | recited a poem about the candle | It isn't finished yet.
 dreamer | job | held the wishbone and wished for a hot-air balloon | A small one would do.
 dreamer | job | pulled the wishbone and wished out loud | I wish it could always be tonight.
@@ -113,8 +113,8 @@ magician | young | found a coin behind an ear | What's this doing here?
 magician | young | vanished behind the curtain, apart from the shoes | You can't see me.
 magician | older | bent a spoon by staring at it | Absolute silence, please.
 magician | older | produced a watch from inside an orange | I believe this is yours?
-magician | older | read three minds in a row | You're thinking of… seven.
+magician | older | tried a spot of mind reading | You're thinking of… seven.
 magician | job | lost the queen of hearts and found her in the custard | And is THIS your card?
 magician | job | shuffled the cards and turned up four aces | Pick a card. Not that one.
-magician | job | dealt everyone the card they were thinking of | Turn it over. Slowly.
+magician | job | dealt a card face down and named it | Turn it over. Slowly.
 magician | story | told a ghost story, and the lights went out on cue | And then… there came a knock.

@@ -25,12 +25,12 @@ test "the captions trace how a shy child became the entertainer" {
   story = story_of(gus, List.filled(5, plan))
   expect story[0].starts_with("Handed a job, shy Gus played the piano.")
   expect story[1].starts_with(
-    "It had started as a job, but now Gus's heart was in it. He took requests"
+    "It had started as a job, but now Gus's heart was in it. He offered to play any tune"
   )
   expect story[2].starts_with("Flushed with success, shy Gus got the whole chorus")
   expect story[3]
     == "Gus played the piano. Priya, Umar, Cleo and 3 others applauded. It began the same way in 1964, with a shy child of 7. Now Gus was the family's entertainer."
-  expect story[4].starts_with("Gus, the family's entertainer, took requests")
+  expect story[4].starts_with("Gus, the family's entertainer, offered to play any tune")
 }
 
 test "a crowning tells the first deed if that was a different one" {

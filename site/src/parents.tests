@@ -25,7 +25,7 @@ test "a crowning ends both parents' captions, and nobody else's" {
     == "Mabel, the family's helper, fixed the wobbly table leg between mouthfuls. Only Cleo said thank you. Mabel rose to the bait when Sadie came to dinner in rubber boots. Mabel's son Gus was now the family's entertainer. Mabel thought back to 1964, when Gus played the piano."
   expect read(tab, "Walt", 1967).ends_with(walt_on_gus)
   expect read(tab, "Priya", 1967)
-    == "Priya, the family's peacemaker, changed the subject just in time. Only Umar softened. Priya applauded when Gus played the piano."
+    == "Priya, the family's peacemaker, offered a timely change of subject. Only Umar softened. Priya applauded when Gus played the piano."
   expect read(tab, "Umar", 1967)
     == "Umar, the family's joker, made eleven puns about soup. Only Priya laughed. Umar applauded when Gus played the piano."
   expect read(tab, "Gus", 1967)
@@ -64,7 +64,7 @@ test "so does one that has the same words for someone else's turn" {
   plans[3].assign(gus, :dishes)
   plans[3].teller = gus
   expect read(open_game(plans), "Walt", 1967).ends_with(
-    "Walt applauded when Sadie took requests at the piano. Walt's son Gus was now the family's entertainer. Walt thought back to 1965, when Gus was 8."
+    "Walt applauded when Sadie offered to play any tune on the piano. Walt's son Gus was now the family's entertainer. Walt thought back to 1965, when Gus was 8."
   )
 }
 
@@ -78,7 +78,7 @@ test "a parent who married in shares in a crowning, and an aunt and uncle don't"
   expect read(tab, "Mabel", 1976)
     == "Mabel, the family's helper, fixed the wobbly table leg between mouthfuls. Only Walt said thank you. Mabel applauded when Sadie waltzed round the room with the hat stand."
   expect read(tab, "Walt", 1976)
-    == "Walt, the family's scholar, settled an argument with the encyclopedia. Gus and Umar looked impressed. Walt applauded when Sadie waltzed round the room with the hat stand."
+    == "Walt, the family's scholar, cited the encyclopedia by volume and page. Gus and Umar looked impressed. Walt applauded when Sadie waltzed round the room with the hat stand."
 }
 
 const mabel_on_hugo = "Mabel's son Hugo was now the family's scholar. Mabel thought back to 1964, when Hugo disqualified the whole table from the quiz."
@@ -132,8 +132,10 @@ test "a crowning comes after a chore in another course" {
 }
 
 test "a parent thinks back only to a turn that they saw, if there was one" {
-  (years_washing_up, recalled) =
-    each((1, " Mabel thought back to 1965, when Gus took requests at the piano."), (3, ""))
+  (years_washing_up, recalled) = each(
+    (1, " Mabel thought back to 1965, when Gus offered to play any tune on the piano."),
+    (3, ""),
+  )
   var plans = piano_years(4)
   for at in 0..years_washing_up { plans[at].assign(mabel, :dishes) }
   tab = open_game(plans)

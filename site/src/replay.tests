@@ -71,7 +71,7 @@ test "a save from before mentors keeps its album, and can take one at its next d
 
   tab.click("Album")
   expect tab.count(css("[data-year='1967'] [data-name=Gus] .crown.role-entertainer")) == 1
-  expect fingerprint(tab.texts(css("figcaption p"))) == "9360517b33dd6c23"
+  expect fingerprint(tab.texts(css("figcaption p")).map(as_first_worded)) == "9360517b33dd6c23"
 }
 
 // Forty games have new seats, jobs, chores and a storyteller each year. In the rest the plan is
@@ -82,6 +82,30 @@ fn pinned_games() -> List<Chronicle> {
 }
 
 fn fingerprint(lines: [Text]) -> Text { codec.hex(sha256.sha256(lines.join("\n"))[..8]) }
+
+// The captions were pinned before these deeds were reworded. Each has its words then and now.
+const reworded: List<(Text, Text)> = [
+  ("settled an argument with the encyclopedia", "cited the encyclopedia by volume and page"),
+  ("brought potatoes that silenced the room", "brought a dish of perfect roast potatoes"),
+  (
+    "turned the debate into a trial of the turkey",
+    "opened the debate by putting the turkey on trial",
+  ),
+  ("made two grown-ups shake hands", "told two grown-ups to say sorry"),
+  ("went round the table giving out hugs", "went round the table offering hugs"),
+  ("changed the subject just in time", "offered a timely change of subject"),
+  ("gave a toast that ended a sulk", "gave a toast to burying the hatchet"),
+  ("took requests at the piano", "offered to play any tune on the piano"),
+  ("got everyone to look at the snow", "marveled aloud at the snow"),
+  ("read three minds in a row", "tried a spot of mind reading"),
+  ("dealt everyone the card they were thinking of", "dealt a card face down and named it"),
+]
+
+fn as_first_worded(caption: Str) -> Text {
+  var text = Text(caption)
+  for (then, now) in reworded { text = text.replace(now, then) }
+  text
+}
 
 fn describe_person(person: Person) -> Text {
   look = person.look
@@ -138,7 +162,7 @@ fn all_captions(game: Chronicle) -> List<(Int, Caption)> {
 }
 
 fn describe_captions(written: [(Int, Caption)]) -> List<Text> {
-  written.map(((year, it)) => "{year} {it.subject} {it.note.name} {it.text}")
+  written.map(((year, it)) => "{year} {it.subject} {it.note.name} {as_first_worded(it.text)}")
 }
 
 // The captions as they were before parents shared in a crowning, which was added to their ends.

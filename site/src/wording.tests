@@ -63,7 +63,10 @@ const needing_no_response: List<Text> = [
   "turned up with a pie nobody had asked for",
   "got every last lump out of the gravy",
   "took issue with the government, and the gravy",
+  "opened the debate by putting the turkey on trial",
   "opened the debate by disagreeing with everyone",
+  "told two grown-ups to say sorry",
+  "went round the table offering hugs",
   "found a way for both sides to be right",
   "quietly moved the carving knife out of an argument",
   "gave a toast that left nobody out",
@@ -74,6 +77,7 @@ const needing_no_response: List<Text> = [
   "spent the wish on somebody else",
   "told a story that ended on a cliff edge",
   "made a pea disappear",
+  "tried a spot of mind reading",
   "shuffled the cards and turned up four aces",
 ]
 
