@@ -1,4 +1,5 @@
 import test_tabs { BrowserTab, css, open_tab }
+import ./plan { Plan }
 import ./visits { beside_alfie, open_busy_game, open_game, piano_years, quiz_years }
 
 with test_tabs
@@ -96,7 +97,7 @@ fn mentors_for(tab: BrowserTab, name: Str) -> List<Text> {
 }
 
 fn forecast(tab: BrowserTab, name: Str) -> Text {
-  tab.texts(css(".child[data-name={name}] .mentoring p")).join("")
+  tab.texts(css(".child[data-name={name}] .mentoring p")).join(" ")
 }
 
 test "a mentor moves from one child to another, and can be taken away" {
@@ -160,6 +161,30 @@ test "a role that's handed down ends the pair and the mentoring, unless it's tak
     == ["No mentor", "Priya (peacemaker)", "Umar (joker)", "Mabel (helper)"]
 }
 
+const too_late = "There aren't enough dinners left for five lessons."
+
+test "a card warns if the pupil will grow up before the fifth lesson" {
+  var tab = open_game(List.filled(1968 - 1964, Plan {}))
+  tab.type("Mentor for Hugo", "Walt")
+  tab.type("Job for Hugo", "quiz")
+  expect forecast(tab, "Hugo") == "Lesson 1 of 5 {too_late}"
+
+  tab = open_game(List.filled(1967 - 1964, Plan {}))
+  tab.type("Mentor for Hugo", "Walt")
+  tab.type("Job for Hugo", "quiz")
+  expect forecast(tab, "Hugo") == "Lesson 1 of 5"
+  tab.click("Serve dinner")
+  tab.reload()
+  expect forecast(tab, "Hugo") == "Lesson 2 of 5"
+}
+
+test "a card warns if the film will run out first, even with no lesson tonight" {
+  (year, warning) = each((1996, " {too_late}"), (1995, ""))
+  tab = open_game(List.filled(year - 1964, Plan {}))
+  tab.type("Mentor for Leo", "Umar")
+  expect forecast(tab, "Leo") == "No lesson, since Leo and Umar aren't side by side.{warning}"
+}
+
 fn bars(tab: BrowserTab, name: Str) -> List<Text> {
   tab.texts(css(".child[data-name={name}] .progress"))
 }
@@ -186,10 +211,21 @@ test "a mentor's role is ranked among the free ones" {
 
 test "a pupil's bar can be full before the fifth lesson, and goes with the crowning" {
   tab = open_game(quiz_years(4))
-  expect bars(tab, "Hugo") == ["Scholar 29 of 18"]
+  expect bars(tab, "Hugo") == ["Scholar Enough (29)"]
   tab.click("Serve dinner")
   tab.reload()
   expect bars(tab, "Hugo") == []
+}
+
+test "a bar's name, track and number share one row" {
+  tab = open_game(quiz_years(each(1, 4)))
+  tab.resize(each(1280, 390), 800)
+  [name, track, number] = tab.bounding_boxes(css("[data-name=Hugo] .progress > *")) else {
+    panic("Hugo has one bar")
+  }
+
+  expect name.x + name.width <= track.x and track.x + track.width <= number.x
+  expect [name, number].all(it => it.y < track.y and track.y + track.height < it.y + it.height)
 }
 
 test "the arrow keys can pass over a mentor who's already taken" {
