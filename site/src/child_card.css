@@ -21,8 +21,10 @@ hgroup p, .too-small { margin: 0; color: var(--muted-foreground); font-size: .85
 .prospects .doomed small { color: var(--primary-text) }
 
 .progress { display: grid; grid-template-columns: 5.5rem 1fr auto; align-items: center; gap: .5rem; font-size: .85rem }
-progress { width: 100%; height: .55rem; accent-color: var(--role) }
-progress::-webkit-progress-value { background: var(--role) }
+/* The look gives whatever is in a label, but for its spans, a row to itself. */
+progress { grid-column: auto; width: 100%; height: .55rem; accent-color: var(--role) }
+progress::-webkit-progress-bar { height: 100% }
+progress::-webkit-progress-value { height: 100%; background: var(--role) }
 progress::-moz-progress-bar { background: var(--role) }
 
 details { margin-top: auto; padding: 0; border: 0; font-size: .85rem }

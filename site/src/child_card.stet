@@ -100,6 +100,9 @@ view Mentoring(guest: Guest, seat: Seat) {
     if outlook.lesson(game.seated, seat) is some(forecast) {
       <p class.doomed={not forecast.is_lesson}>{forecast.text}</p>
     }
+    if outlook.is_out_of_time(guest, game.year) {
+      <p class="doomed">"There aren't enough dinners left for five lessons."</p>
+    }
   </div>
 }
 
@@ -124,7 +127,13 @@ view Progress(guest: Guest) {
     <label class="progress role-{role.name}">
       <span>{role.label}</span>
       <progress max={tokens_for_a_role} value={tokens}></progress>
-      <span class="number">"{tokens} of {tokens_for_a_role}"</span>
+      <span class="number">
+        if tokens > tokens_for_a_role {
+          "Enough ({tokens})"
+        } else {
+          "{tokens} of {tokens_for_a_role}"
+        }
+      </span>
     </label>
   }
 }

@@ -2,11 +2,12 @@
 import ./attention
 import ./choice
 import ./dinner { lessons_for_a_role }
-import ./family { Family, Person }
+import ./family { Family, Person, age_of_adulthood }
 import ./guests { Guest, Seat }
 import ./roles { Role }
 import ./turns { Cue, Turn }
 import ./wording { listed, noun }
+import ./years { last_year }
 
 pub data Prospect { key cue: Cue, role: Role, is_hopeful: Bool, text: Text }
 
@@ -65,6 +66,21 @@ pub fn lesson(guests: [Guest], seat: Seat) -> Forecast? {
   }
 
   Forecast { is_lesson: false, text: "No lesson, since {reason}." }
+}
+
+// Whether a pupil would fall short of five lessons even with one at every dinner, from this year's
+// on.
+pub fn is_out_of_time(pupil: Guest, year: Int) -> Bool {
+  // It's so exactly when the earliest fifth lesson would come after the age of 17, or after 1999.
+  claim result
+    == (pupil.mentor is some(mentor) and {
+      years_to_go = 4 - pupil.person.lessons.count(id => id == mentor)
+      pupil.age + years_to_go > 17 or year + years_to_go > 1999
+    })
+
+  mentor = pupil.mentor else return false
+  dinners_left = min(age_of_adulthood - pupil.age, last_year + 1 - year)
+  pupil.person.lessons_from(mentor) + dinners_left < lessons_for_a_role
 }
 
 // The roles that a child has won tokens for and that are free or their mentor's, with the most
