@@ -15,6 +15,30 @@ test "the tally tells those who missed out from those who still have time" {
   expect tally([placed, young, young]).ends_with("Another 2 still have time.")
 }
 
+test "a child of 17 has time until the last dinner is served, and then has none" with test_tabs {
+  tab = open_game(List.filled(35, Plan {}), seed: 47)
+  expect tab.has_text(css(".child[data-name=Cal]"), "Age 17, with one last chance")
+  tab.click("Album")
+  tab.type("Follow", "Follow Cal")
+  expect tab.texts(css(".life h3")) == ["Cal, who's still finding a place"]
+
+  tab.click("Dinner")
+  tab.click("Serve dinner")
+  tab.reload()
+  expect tab.texts(css(".bulletin"))
+    == ["Of the 9 children who were raised at this table, 7 grew into a role."]
+  tab.click("Cal, who grew up in the audience")
+  expect tab.texts(css(".life h3")) == ["Cal, who grew up in the audience"]
+}
+
+test "a child of 16 at the last dinner still has time" with test_tabs {
+  tab = open_game(List.filled(36, Plan {}))
+  expect tab.texts(css(".bulletin")) == [
+    "Of the 9 children who were raised at this table, 5 grew into a role. Another still has time.",
+  ]
+  expect tab.is_visible("Pearl, who's still finding a place")
+}
+
 // Hugo always means to try the dreamer, whose course is the pudding.
 test "a child who washed up instead of ever taking a turn was still raised here" with test_tabs {
   var plan = Plan {}
