@@ -62,7 +62,7 @@ fn true_title(history: Chronicle, person: Person) -> Text {
     some(role) if ages[0] < 18 => "How {shy}{person.name} became the family's {role.name}"
     some(role) => "{person.name}, the family's {role.name}"
     none if was_wed => "{person.name}, who married in"
-    none if ages.any(age => age >= 18) => "{person.name}, who grew up in the audience"
+    none if ages.any(age => age >= 17) => "{person.name}, who grew up in the audience"
     none => "{person.name}, who's still finding a place"
   }
 }
@@ -87,6 +87,34 @@ test "each title is true, and the last page has all who dined here as children" 
   tab = open_game(plans, seed: seed)
   expect tab.texts(css(".lives li")) == children.map(person => true_title(history, person))
   expect tab.has_text(css(".bulletin"), "Of the {children.size} children")
+}
+
+// The last two seeds end with a child of 17 who has no role, and the very last with a younger one
+// too.
+test "only a child who has yet to dine at 17 is said to have time, in any year" with test_tabs {
+  seed = u32(each(0, 1, 2, 63, 119))
+  var history = Chronicle(seed), waiting = 0
+  while not history.is_finished() {
+    history.serve(Plan {})
+    dined = history.evenings.flat_map(evening => copy evening.dinner.guests)
+    waiting = 0
+    for person in history.family.people {
+      is_done = person.role is not none
+        or not person.is_kin()
+        or dined.any(guest => guest.person.id == person.id and guest.age >= 17)
+      title = life.title(person, history.last_age(person))
+      expect (title.ends_with("still finding a place") or title.ends_with("the baby")) != is_done
+      if not is_done { waiting += 1 }
+    }
+  }
+
+  tab = open_game(List.filled(36, Plan {}), seed: seed)
+  expect tab.texts(css(".lives li")).count(it => it.ends_with("still finding a place")) == waiting
+  expect tab.texts(css(".bulletin"))[0].ends_with(match waiting {
+    0 => "grew into a role."
+    1 => "Another still has time."
+    else => "Another {waiting} still have time."
+  })
 }
 
 test "the last page lists a role that was handed down, and not one that was freed" with test_tabs {
