@@ -34,7 +34,7 @@ pub view Album() {
     </div>
   </header>
   if @subject is some(person) {
-    <Life person={person} age={game.history.last_age(person)}/>
+    <Life person={person} history={game.history}/>
   }
   <Pages subject={@subject?.id}/>
 }

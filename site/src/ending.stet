@@ -34,11 +34,10 @@ pub view Ending() {
   <p class="bulletin">{tally(@raised)}</p>
   <ul class="lives">
     for person in @raised {
-      age = game.history.last_age(person)
       <li>
         <button class="plain card" on.click={navigation.follow(person.id)}>
-          <Cameo person={person} age={age}/>
-          {life.title(person, age)}
+          <Cameo person={person} age={game.history.last_age(person)}/>
+          {life.title(person, game.history)}
         </button>
       </li>
     }
@@ -68,8 +67,7 @@ fn was_raised_here(person: Person) -> Bool {
 
 fn tally(raised: [Person]) -> Text {
   placed = raised.count(person => person.known_for() is not none)
-  young =
-    raised.count(person => person.role is none and person.age_in(last_year) < age_of_adulthood)
+  young = raised.count(person => person.has_time(last_year + 1))
   summary =
     "Of the {raised.size} children who were raised at this table, {placed} grew into a role."
   match young {

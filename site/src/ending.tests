@@ -7,7 +7,7 @@ import ./visits { beside_alfie, open_game, plan_of, quiz_years }
 
 test "the tally tells those who missed out from those who still have time" {
   placed = adult(0, "Gus", role: :joker).person
-  missed = Person { ..child(1, "Ida", :joker).person, born: last_year - 18 }
+  missed = Person { ..child(1, "Ida", :joker).person, born: last_year - each(17, 18) }
   young = Person { ..missed, born: last_year - 16 }
   expect tally([placed, missed])
     == "Of the 2 children who were raised at this table, 1 grew into a role."
@@ -75,7 +75,7 @@ test "each title is true, and the last page has all who dined here as children" 
   plans = List.filled(36, plan)
   history = Chronicle(seed, plans)
   people = history.family.people
-  expect people.map(person => life.title(person, history.last_age(person)))
+  expect people.map(person => life.title(person, history))
     == people.map(person => true_title(history, person))
 
   children = people.filter(person => {
@@ -102,7 +102,7 @@ test "only a child who has yet to dine at 17 is said to have time, in any year" 
       is_done = person.role is not none
         or not person.is_kin()
         or dined.any(guest => guest.person.id == person.id and guest.age >= 17)
-      title = life.title(person, history.last_age(person))
+      title = life.title(person, history)
       expect (title.ends_with("still finding a place") or title.ends_with("the baby")) != is_done
       if not is_done { waiting += 1 }
     }

@@ -49,6 +49,11 @@ pub fn Person.known_for(self) -> Role? {
 
 pub fn Person.age_in(self, year: Int) -> Int { year - @born }
 
+// They have no role yet, and are still young enough to win one at that year's dinner.
+pub fn Person.has_time(self, next_dinner: Int) -> Bool {
+  @role is none and @age_in(next_dinner) < age_of_adulthood
+}
+
 pub fn Person.tokens_for(self, role: Role) -> Int {
   claim result == total_won(self, role)
 

@@ -1,6 +1,7 @@
 // The title page of one person's album: who they became, and a chart of their childhood.
 import ./cameo { Cameo }
 import ./choice { Attempt }
+import ./chronicle { Chronicle }
 import ./emblems { Emblem, RoleName }
 import ./family { Person, age_of_adulthood, age_of_first_turn, best_role }
 import ./roles { Role }
@@ -9,12 +10,12 @@ import ./wording { noun }
 const column_width = 40
 const bar_room = 110
 
-pub view Life(person: Person, age: Int) {
+pub view Life(person: Person, history: Chronicle) {
   <section class="card life">
     <header>
-      <Cameo person={person} age={age}/>
+      <Cameo person={person} age={history.last_age(person)}/>
       <hgroup>
-        <h3>{title(person, age)}</h3>
+        <h3>{title(person, history)}</h3>
         <p>"Born in {person.born}"</p>
         <ul aria-label="Tokens won as a child">
           for role in tried(person) {
@@ -27,14 +28,14 @@ pub view Life(person: Person, age: Int) {
   </section>
 }
 
-pub fn title(person: Person, age: Int) -> Text {
+pub fn title(person: Person, history: Chronicle) -> Text {
   name = if person.is_shy { "shy {person.name}" } else { "{person.name}" }
   match person.known_for() {
     some(role) if not person.attempts.is_empty() => "How {name} became the family's {noun(role)}"
     some(role) if person.role is none => "{person.name}, once the family's {noun(role)}"
     some(role) => "{person.name}, the family's {noun(role)}"
-    none if age < age_of_first_turn => "{person.name}, the baby"
-    none if age < age_of_adulthood => "{person.name}, who's still finding a place"
+    none if history.last_age(person) < age_of_first_turn => "{person.name}, the baby"
+    none if person.has_time(history.year()) => "{person.name}, who's still finding a place"
     none if not person.is_kin() => "{person.name}, who married in"
     none => "{person.name}, who grew up in the audience"
   }
