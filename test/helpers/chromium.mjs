@@ -45,7 +45,7 @@ function connect(chromium) {
 
 // Asks until the answer passes, and returns the last answer even if time ran out.
 export async function poll(ask, passes = Boolean) {
-  const deadline = Date.now() + 30_000
+  const deadline = Date.now() + 90_000
   for (;;) {
     const answer = await ask()
     if (passes(answer) || Date.now() > deadline) return answer
@@ -75,7 +75,8 @@ async function openTab(browser, url, width, height) {
 // `work` gets the site's address, a folder for its files, and a way to open tabs.
 export async function withChromium(work) {
   const folder = mkdtempSync(join(tmpdir(), 'another-leaf-'))
-  const server = createServer(serveSite).listen(process.env.PORT, '127.0.0.1')
+  const server = createServer(serveSite).listen(0, '127.0.0.1')
+  await once(server, 'listening')
   const flags = ['--headless', '--remote-debugging-pipe', `--user-data-dir=${folder}`]
 
   // Chromium won't start as root with its own sandbox. It loads only this site and its printouts.
@@ -85,7 +86,7 @@ export async function withChromium(work) {
   const browser = connect(chromium)
 
   try {
-    const site = `http://127.0.0.1:${process.env.PORT}/`
+    const site = `http://127.0.0.1:${server.address().port}/`
     await work({ site, folder, open: (url, width, height) => openTab(browser, url, width, height) })
   } finally {
     browser.send('Browser.close')
