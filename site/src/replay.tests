@@ -1,10 +1,10 @@
 // Only the seed and the plans are saved, so a change that fails one of these tests rewrites
-// people's albums. Better wording may change the captions' answers, but the people and the dinners
-// must stay the same.
+// people's albums. The people and the dinners must stay the same. The captions are pinned as they
+// read today, so after a deliberate change of wording, take their fingerprints again.
 import codec
 import sha256
 import test_tabs { css, open_tab }
-import ./captions { Caption }
+import ./captions
 import ./chronicle { Chronicle, Evening }
 import ./family { Person }
 import ./memory { Memory }
@@ -49,7 +49,7 @@ test "a stored game opens to the same album" with test_tabs {
   ]
 }
 
-// This was saved before there were mentors, and its captions were taken from that version.
+// This was saved before there were mentors, so its plans have no such field.
 const piano_game = """
   \{"surname": "Marlowe", "seed": 1, "plans": [
     \{"seating": [0, 4, 2, 7, 6, 5, 3, 1], "jobs": [[6, "piano"]], "teller": null},
@@ -71,7 +71,7 @@ test "a save from before mentors keeps its album, and can take one at its next d
 
   tab.click("Album")
   expect tab.count(css("[data-year='1967'] [data-name=Gus] .crown.role-entertainer")) == 1
-  expect fingerprint(tab.texts(css("figcaption p")).map(as_first_worded)) == "9360517b33dd6c23"
+  expect fingerprint(tab.texts(css("figcaption p"))) == "bf779aca9e2163c5"
 }
 
 // Forty games have new seats, jobs, chores and a storyteller each year. In the rest the plan is
@@ -82,30 +82,6 @@ fn pinned_games() -> List<Chronicle> {
 }
 
 fn fingerprint(lines: [Text]) -> Text { codec.hex(sha256.sha256(lines.join("\n"))[..8]) }
-
-// The captions were pinned before these deeds were reworded. Each has its words then and now.
-const reworded: List<(Text, Text)> = [
-  ("settled an argument with the encyclopedia", "cited the encyclopedia by volume and page"),
-  ("brought potatoes that silenced the room", "brought a dish of perfect roast potatoes"),
-  (
-    "turned the debate into a trial of the turkey",
-    "opened the debate by putting the turkey on trial",
-  ),
-  ("made two grown-ups shake hands", "told two grown-ups to say sorry"),
-  ("went round the table giving out hugs", "went round the table offering hugs"),
-  ("changed the subject just in time", "offered a timely change of subject"),
-  ("gave a toast that ended a sulk", "gave a toast to burying the hatchet"),
-  ("took requests at the piano", "offered to play any tune on the piano"),
-  ("got everyone to look at the snow", "marveled aloud at the snow"),
-  ("read three minds in a row", "tried a spot of mind reading"),
-  ("dealt everyone the card they were thinking of", "dealt a card face down and named it"),
-]
-
-fn as_first_worded(caption: Str) -> Text {
-  var text = Text(caption)
-  for (then, now) in reworded { text = text.replace(now, then) }
-  text
-}
 
 fn describe_person(person: Person) -> Text {
   look = person.look
@@ -150,40 +126,21 @@ test "the pinned games have the same news, seats, turns, tokens and crowns at ev
 }
 
 // Each year's captions: those under the photograph, and then each person's.
-fn all_captions(game: Chronicle) -> List<(Int, Caption)> {
+fn describe_captions(game: Chronicle) -> List<Text> {
   memories = game.family.people.map(person => Memory(game, person.id))
-  var found = List<(Int, Caption)>()
+  var lines = List<Text>()
   for year in 1964..=1999 {
     written = captions.notable(memories, year) + memories.filter_map(x => captions.caption(x, year))
-    found.append(written.map(it => (year, copy it)))
+    lines.append(written.map(it => "{year} {it.subject} {it.note.name} {it.text}"))
   }
 
-  found
-}
-
-fn describe_captions(written: [(Int, Caption)]) -> List<Text> {
-  written.map(((year, it)) => "{year} {it.subject} {it.note.name} {as_first_worded(it.text)}")
-}
-
-// The captions as they were before parents shared in a crowning, which was added to their ends.
-fn before_parents_shared(written: [(Int, Caption)]) -> List<(Int, Caption)> {
-  written.filter_map(((year, it)) => {
-    var kept = it.text.replace(". ", ".\n").split('\n').list()
-    while kept.last() is some(last)
-        and ["'s son ", "'s daughter ", " thought back to "].any(words => last.contains(words)) {
-      _ = kept.pop()
-    }
-
-    if kept.is_empty() { none } else { (year, Caption { ..it, text: kept.join(" ") }) }
-  })
+  lines
 }
 
 // A change of wording fails this test and not the two above.
 test "the pinned games have the same captions, for everyone and for each person" {
   set_time_limit(2m)
-  written = pinned_games().flat_map(all_captions)
-  expect fingerprint(describe_captions(written)) == "af19853943de2366"
-  expect fingerprint(describe_captions(before_parents_shared(written))) == "b8bea9e672b6cbcc"
+  expect fingerprint(pinned_games().flat_map(describe_captions)) == "a4205e940949a439"
 }
 
 test "twelve games with mentors have the same people, dinners and captions" {
@@ -193,8 +150,5 @@ test "twelve games with mentors have the same people, dinners and captions" {
     == "b6d7cc7f855c006b"
   expect fingerprint(games.flat_map(game => game.evenings.map(describe_evening)))
     == "8a74d669a1bce3ee"
-
-  written = games.flat_map(all_captions)
-  expect fingerprint(describe_captions(written)) == "5343b35996b78d42"
-  expect fingerprint(describe_captions(before_parents_shared(written))) == "41fca992936e56ae"
+  expect fingerprint(games.flat_map(describe_captions)) == "5ff5bb59bc7f4f5d"
 }
