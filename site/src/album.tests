@@ -1,8 +1,9 @@
 import test_tabs { css, open_tab }
 import ./chronicle { Chronicle }
+import ./marlowes { alfie, gus, hugo, mabel, piano_years, priya, sadie, umar, walt }
 import ./memory { Memory }
 import ./plan { Plan }
-import ./visits { open_game, piano_years }
+import ./visits { open_game }
 
 with test_tabs
 
@@ -69,9 +70,9 @@ test "a child's title page charts the tokens that the ledgers showed" {
 
 // At 5, Sadie wins 3 tokens for the debate, and 3 each for her song and her story.
 test "the emblem under a bar is for the role that won most, over all of its turns" {
-  var plan = Plan { seating: [1, 5, 4, 6, 0, 7, 3, 2], teller: 7 }
-  plan.assign(7, :debate)
-  plan.assign(3, :basting)
+  var plan = Plan { seating: [alfie, hugo, umar, gus, priya, sadie, walt, mabel], teller: sadie }
+  plan.assign(sadie, :debate)
+  plan.assign(walt, :basting)
   tab = open_game([plan, plan])
   tab.click("Album")
   tab.type("Follow", "Follow Sadie")
@@ -80,10 +81,10 @@ test "the emblem under a bar is for the role that won most, over all of its turn
 }
 
 test "the page shows each person the captions from their own memory" {
-  var plan = Plan { seating: [4, 6, 0, 1, 2, 3, 5, 7], teller: 5 }
-  plan.assign(6, :piano)
-  plan.assign(4, :dishes)
-  plan.assign(1, :basting)
+  var plan = Plan { seating: [umar, gus, priya, alfie, mabel, walt, hugo, sadie], teller: hugo }
+  plan.assign(gus, :piano)
+  plan.assign(umar, :dishes)
+  plan.assign(alfie, :basting)
   plans = List.filled(4, plan)
   chronicle = Chronicle(1, plans)
 

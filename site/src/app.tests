@@ -1,5 +1,6 @@
 import test_tabs { css, open_tab, role }
-import ./visits { open_game, piano_years }
+import ./marlowes { piano_years }
+import ./visits { open_game }
 
 with test_tabs
 

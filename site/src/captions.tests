@@ -1,17 +1,11 @@
 import ./chronicle { Chronicle, Evening }
 import ./guests { Guest }
+import ./marlowes {
+  alfie, beside_alfie, gus, hugo, mabel, piano_years, priya, quiz_years, sadie, umar, walt,
+}
 import ./moments
 import ./plan { Plan }
 import ./sample { is_in_room, played_carelessly }
-import ./visits { beside_alfie, piano_years, quiz_years }
-
-const alfie = 1
-const mabel = 2
-const walt = 3
-const umar = 4
-const hugo = 5
-const gus = 6
-const sadie = 7
 
 fn story_of(id: Id, plans: [Plan]) -> List<Text> {
   chronicle = Chronicle(1, plans)
@@ -65,7 +59,7 @@ test "a try that won nothing fell flat, and one that won a token barely caught o
 }
 
 test "the uncle's caption has the piano only if he wasn't washing up" {
-  var plan = Plan { seating: [umar, gus, 0, 1, 2, 3, hugo, 7] }
+  var plan = Plan { seating: [umar, gus, priya, alfie, mabel, walt, hugo, sadie] }
   plan.assign(gus, :piano)
   expect story_of(umar, [plan])[0].ends_with("Umar applauded when Gus played the piano.")
   expect story_of(gus, [plan])[0].contains("Umar")

@@ -1,6 +1,6 @@
 import ./bulletin
+import ./marlowes { gus, quiz_years }
 import ./sample { played_carelessly, played_with_mentors }
-import ./visits { quiz_years }
 
 test "a whole game keeps the table within bounds, and the names apart" {
   seed = u32(each(0..40))
@@ -115,7 +115,7 @@ test "in whole games, each child tries what leanings and earlier tokens make mos
 }
 
 test "a person's last age is their age now, or at the last dinner that they came to" {
-  expect Chronicle(1).last_age(Chronicle(1).family.people[6]) == 7
+  expect Chronicle(1).last_age(Chronicle(1).family.people[gus]) == 7
 
   chronicle = played_carelessly(u32(each(0..3)))
   var ages = Map<Size, Int>()

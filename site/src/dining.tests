@@ -1,6 +1,7 @@
 import test_tabs { BrowserTab, css, open_tab }
+import ./marlowes { piano_years }
 import ./plan { Plan }
-import ./visits { open_game, piano_years }
+import ./visits { open_game }
 
 with test_tabs
 

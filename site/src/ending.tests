@@ -1,9 +1,10 @@
 import test_tabs { css }
 import ./chronicle { Chronicle }
+import ./marlowes { beside_alfie, hugo, quiz_years }
 import ./plan { Plan }
 import ./roles { Job, Role }
 import ./sample { adult, child, played_with_mentors }
-import ./visits { beside_alfie, open_game, plan_of, quiz_years }
+import ./visits { open_game, plan_of }
 
 test "the tally tells those who missed out from those who still have time" {
   placed = adult(0, "Gus", role: :joker).person
@@ -42,7 +43,7 @@ test "a child of 16 at the last dinner still has time" with test_tabs {
 // Hugo always means to try the dreamer, whose course is the pudding.
 test "a child who washed up instead of ever taking a turn was still raised here" with test_tabs {
   var plan = Plan {}
-  plan.assign(5, :dishes)
+  plan.assign(hugo, :dishes)
   tab = open_game(List.filled(36, plan))
   expect tab.has_text(css(".bulletin"), "Of the 9 children")
   tab.click("Hugo, who grew up in the audience")
@@ -67,11 +68,11 @@ fn true_title(history: Chronicle, person: Person) -> Text {
   }
 }
 
-// With the same chore every year, the eldest child can miss every turn.
+// With the same chore every year, the eldest child, who has Hugo's id, can miss every turn.
 test "each title is true, and the last page has all who dined here as children" with test_tabs {
   (seed, job) = (u32(each(0..4)), each(Job.piano, :basting, :custard, :dishes))
   var plan = Plan {}
-  plan.assign(5, job)
+  plan.assign(hugo, job)
   plans = List.filled(36, plan)
   history = Chronicle(seed, plans)
   people = history.family.people
@@ -121,7 +122,7 @@ test "the last page lists a role that was handed down, and not one that was free
   var tab = open_game(quiz_years(36))
   expect tab.texts(css(".handed-down li")) == ["1968: Walt handed the scholar's crown to Hugo."]
 
-  tab = open_game(List.filled(36, Plan { ..beside_alfie(), teller: 5 }))
+  tab = open_game(List.filled(36, Plan { ..beside_alfie(), teller: hugo }))
   expect tab.is_visible("How Hugo became the family's dreamer")
   expect not tab.is_visible("Handed down")
 }

@@ -1,5 +1,6 @@
 import test_tabs { css }
-import ./visits { open_game, piano_years, quiz_years }
+import ./marlowes { hugo, piano_years, priya, quiz_years, umar }
+import ./visits { open_game }
 
 with test_tabs
 
@@ -36,7 +37,8 @@ test "the lines join partners, and run from each child up to the right couple" {
   tab.click("Family")
 
   // Umar is at 350, under grandparents at 150 and 250. Hugo is at 50, under parents at 100 and 200.
-  lines =
-    [0, 4, 5].map(id => tab.attribute(css(".tree > svg > path:nth-child({id + 1})"), "d") else "")
+  lines = [priya, umar, hugo].map(
+    id => tab.attribute(css(".tree > svg > path:nth-child({id + 1})"), "d") else ""
+  )
   expect lines == ["M150 32H250", "M350 182V138H200V32", "M50 332V288H150V182"]
 }

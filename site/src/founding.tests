@@ -1,3 +1,5 @@
+import ./marlowes { hugo, umar }
+
 test "a new family has five adults in roles, three children and two roles to spare" (seed: u32) {
   var rng = random.new(seed)
   family = found(edit rng)
@@ -12,14 +14,13 @@ test "a new family has five adults in roles, three children and two roles to spa
 test "a role is refused until its holder has gone, and a marriage opens a new one" {
   var rng = random.new(1)
   var family = found(edit rng)
-  (uncle, eldest) = (4, 5)
-  expect not family.grant(eldest, :joker)
-  expect not family.grant(eldest, :magician)
+  expect not family.grant(hugo, :joker)
+  expect not family.grant(hugo, :magician)
 
-  aunt = family.marry(uncle, stranger(edit rng, family, :female, 1940), :magician)
+  aunt = family.marry(umar, stranger(edit rng, family, :female, 1940), :magician)
   expect family.has_room_for(:magician) and family.people[aunt].soft_spot == :magician
 
-  family.part_with(uncle, :moved_away)
-  expect family.grant(eldest, :joker)
-  expect family.holder(:joker)?.id == eldest
+  family.part_with(umar, :moved_away)
+  expect family.grant(hugo, :joker)
+  expect family.holder(:joker)?.id == hugo
 }

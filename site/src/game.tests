@@ -1,5 +1,6 @@
 import test_tabs { BrowserTab, css, open_tab }
-import ./visits { open_game, piano_years }
+import ./marlowes { piano_years }
+import ./visits { open_game }
 
 with test_tabs
 

@@ -1,13 +1,9 @@
 // Mentors among the Marlowes, whose dinners can be worked out by hand.
 import ./chronicle { Chronicle }
 import ./dinner { Dinner }
+import ./marlowes { alfie, beside_alfie, hugo, quiz_years, walt }
 import ./plan { Plan }
 import ./roles { Role }
-import ./visits { beside_alfie, quiz_years }
-
-const alfie = 1
-const walt = 3
-const hugo = 5
 
 fn first_dinner(plan: Plan) -> Dinner { Chronicle(1, [plan]).evenings[0].dinner }
 

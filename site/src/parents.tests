@@ -1,15 +1,11 @@
 // What parents make of a crowning, as it's read by following them in the album.
 import test_tabs { BrowserTab, css }
+import ./marlowes { alfie, gus, hugo, mabel, piano_years, priya, quiz_years, sadie, umar, walt }
 import ./plan { Plan }
 import ./sample { played_with_mentors }
-import ./visits { open_busy_game, open_game, piano_years, plan_of, quiz_years }
+import ./visits { open_busy_game, open_game, plan_of }
 
 with test_tabs
-
-const mabel = 2
-const walt = 3
-const gus = 6
-const sadie = 7
 
 fn read(tab: BrowserTab, name: Str, year: Int) -> Text {
   tab.click("Album")
@@ -50,7 +46,8 @@ test "a daughter's crowning is told in its own year, and not in those before it"
 }
 
 test "a caption that already has the deed gives the child's age" {
-  tab = open_game(piano_years(4).map(plan => Plan { ..plan, seating: [0, 4, 2, 6, 7, 5, 3, 1] }))
+  tab = open_game(piano_years(4)
+    .map(plan => Plan { ..plan, seating: [priya, umar, mabel, gus, sadie, hugo, walt, alfie] }))
   expect read(tab, "Mabel", 1967).ends_with(
     "Mabel applauded when Gus played the piano. Mabel's son Gus was now the family's entertainer. Mabel thought back to 1964, when Gus was 7."
   )

@@ -1,6 +1,7 @@
 import test_tabs { css, open_tab }
+import ./marlowes { piano_years }
 import ./sample { played_busily }
-import ./visits { open_busy_game, open_game, piano_years }
+import ./visits { open_busy_game, open_game }
 
 with test_tabs
 

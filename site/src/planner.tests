@@ -1,6 +1,7 @@
 import test_tabs { BrowserTab, css, open_tab }
+import ./marlowes { beside_alfie, hugo, piano_years, quiz_years }
 import ./plan { Plan }
-import ./visits { beside_alfie, open_busy_game, open_game, piano_years, quiz_years }
+import ./visits { open_busy_game, open_game }
 
 with test_tabs
 
@@ -205,7 +206,7 @@ test "a pupil has a bar for their mentor's role, for as long as they're a pair" 
 
 test "a mentor's role is ranked among the free ones" {
   var plans = quiz_years(3)
-  plans[0].assign(5, :debate)
+  plans[0].assign(hugo, :debate)
   expect bars(open_game(plans), "Hugo") == ["Rebel 10 of 18", "Scholar 8 of 18"]
 }
 

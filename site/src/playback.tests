@@ -1,7 +1,8 @@
 import test_tabs { BrowserTab, css, open_tab, wait }
 import ./chronicle { Chronicle }
+import ./marlowes { piano_years, quiz_years }
 import ./sample { played_busily }
-import ./visits { open_game, piano_years, plan_of, quiz_years }
+import ./visits { open_game, plan_of }
 
 with test_tabs
 

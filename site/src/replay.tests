@@ -7,10 +7,10 @@ import test_tabs { css, open_tab }
 import ./captions
 import ./chronicle { Chronicle, Evening }
 import ./family { Person }
+import ./marlowes { piano_years }
 import ./memory { Memory }
 import ./plan { Plan }
 import ./sample { played_carelessly, played_with_mentors }
-import ./visits { piano_years }
 
 test "a saved game replays to the same family" {
   people = Chronicle(1, List.filled(36, Plan {})).family.people

@@ -33,25 +33,3 @@ pub fn plan_of(dinner: Dinner) -> Plan {
 
   plan
 }
-
-// In the first family, this gives shy Gus the piano every year.
-pub fn piano_years(count: Size) -> List<Plan> {
-  var plan = Plan {}
-  plan.assign(6, :piano)
-  List.filled(count, plan)
-}
-
-// In the first family, this makes Alfie Hugo's mentor, and swaps Hugo with Walt to be beside him.
-pub fn beside_alfie() -> Plan {
-  var plan = Plan { seating: [0, 4, 2, 7, 6, 3, 5, 1] }
-  plan.pair(5, 1)
-  plan
-}
-
-// In the first family, this makes Walt Hugo's mentor and gives Hugo the quiz, every year.
-pub fn quiz_years(count: Size) -> List<Plan> {
-  var plan = Plan {}
-  plan.pair(5, 3)
-  plan.assign(5, :quiz)
-  List.filled(count, plan)
-}

@@ -1,4 +1,5 @@
 import ./chronicle { Chronicle }
+import ./marlowes { hugo, umar }
 import ./plan { Plan }
 import ./sample { played_carelessly, played_with_mentors }
 
@@ -47,7 +48,6 @@ test "someone who grew up without a role is likelier to move away" {
 test "a mentor who has handed a role down is as likely to move as anyone without one" {
   // Umar is 55 in 1990, and the family can spare him.
   var family = Chronicle(1, List.filled(26, Plan {})).family
-  (umar, hugo) = (4, 5)
   without = chance_of_moving(family, Person { ..family.people[umar], role: none }, 1990)
   expect chance_of_moving(family, family.people[umar], 1990) < without
   expect family.hand_down(:joker, umar, hugo)
