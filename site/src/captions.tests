@@ -5,7 +5,7 @@ import ./marlowes {
 }
 import ./moments
 import ./plan { Plan }
-import ./sample { is_in_room, played_carelessly }
+import ./sample { is_in_room, played }
 
 fn story_of(id: Id, plans: [Plan]) -> List<Text> {
   chronicle = Chronicle(1, plans)
@@ -130,7 +130,7 @@ fn seen_and_missed(evening: Evening, guest: Guest?) -> (List<Text>, List<Text>) 
 }
 
 test "in whole games, no caption has a turn that its subject missed" {
-  chronicle = played_carelessly(u32(each(0..8)))
+  chronicle = played(:carelessly, u32(each(0..8)))
   for person in chronicle.family.people {
     memory = Memory(chronicle, person.id)
     var ever_seen = Set<Text>()
@@ -170,7 +170,7 @@ test "later years never change a caption" {
 }
 
 test "a photograph has all the captions with news, the most notable first, or else two others" {
-  chronicle = played_carelessly(u32(each(0..4)))
+  chronicle = played(:carelessly, u32(each(0..4)))
   memories = chronicle.family.people.map(person => Memory(chronicle, person.id))
   for year in 1964..=1999 {
     all = memories.filter_map(memory => caption(memory, year))

@@ -3,8 +3,8 @@
 import test_tabs { css }
 import ./chronicle { Evening }
 import ./family { Id }
-import ./sample { played_with_mentors }
-import ./visits { open_game, plan_of }
+import ./sample { plans_of, played }
+import ./visits { open_game }
 
 with test_tabs
 
@@ -27,8 +27,8 @@ test "a card warns just when a lesson at each dinner left wouldn't make five, an
   // In each of these, one pair is a dinner short by the pupil's age, and one by the end of the
   // film.
   seed = u32(each(7, 19))
-  evenings = played_with_mentors(seed).evenings
-  plans = evenings.map(evening => plan_of(evening.dinner))
+  history = played(:with_mentors, seed)
+  (evenings, plans) = (history.evenings, plans_of(history))
   var chances = Set<Int>(), totals = Set<Int>()
   for at, evening in evenings {
     tab = open_game(plans[..at], seed: seed, next: plans[at])

@@ -1,10 +1,9 @@
 import ./bulletin
 import ./marlowes { gus, quiz_years }
-import ./sample { played_carelessly, played_with_mentors }
+import ./sample { played }
 
 test "a whole game keeps the table within bounds, and the names apart" {
-  seed = u32(each(0..40))
-  chronicle = if each(false, true) { played_with_mentors(seed) } else { played_carelessly(seed) }
+  chronicle = played(each(:carelessly, :with_mentors), u32(each(0..40)))
   expect chronicle.evenings.map(evening => evening.dinner.year) == List.filled_by(36, i => 1964 + i)
   expect chronicle.evenings.all(evening => 4 <= evening.dinner.guests.size <= years.most_seats)
 
@@ -13,7 +12,7 @@ test "a whole game keeps the table within bounds, and the names apart" {
 }
 
 test "what a child remembers is what the adults gave" {
-  chronicle = played_carelessly(u32(each(0..10)))
+  chronicle = played(:carelessly, u32(each(0..10)))
   for person in chronicle.family.people {
     for evening in chronicle.evenings {
       dinner = evening.dinner
@@ -28,7 +27,7 @@ test "what a child remembers is what the adults gave" {
 }
 
 test "every wedding opens a new role, and nobody comes back from a parting" {
-  chronicle = played_carelessly(u32(each(0..10)))
+  chronicle = played(:carelessly, u32(each(0..10)))
   var gone = Set<Size>(), known = Family().roles
   for evening in chronicle.evenings {
     for item in evening.news {
@@ -97,8 +96,7 @@ fn model_appeal(before: [Evening], child: Person, role: Role) -> Int {
 }
 
 test "in whole games, each child tries what leanings and earlier tokens make most appealing" {
-  seed = u32(each(0..6))
-  chronicle = if each(false, true) { played_with_mentors(seed) } else { played_carelessly(seed) }
+  chronicle = played(each(:carelessly, :with_mentors), u32(each(0..6)))
   var known = Family().roles
   for past, evening in chronicle.evenings {
     for item in evening.news {
@@ -117,7 +115,7 @@ test "in whole games, each child tries what leanings and earlier tokens make mos
 test "a person's last age is their age now, or at the last dinner that they came to" {
   expect Chronicle(1).last_age(Chronicle(1).family.people[gus]) == 7
 
-  chronicle = played_carelessly(u32(each(0..3)))
+  chronicle = played(:carelessly, u32(each(0..3)))
   var ages = Map<Size, Int>()
   for evening in chronicle.evenings {
     for guest in evening.dinner.guests { ages[guest.person.id] = guest.age }

@@ -1,5 +1,5 @@
 import ./roles { Course, Role }
-import ./sample { adult, child, is_in_room, played_either_way, played_with_mentors }
+import ./sample { adult, child, is_in_room, played }
 import ./turns { Cue }
 
 // Serves dinner to these guests, and returns the family as it is afterward.
@@ -164,7 +164,7 @@ fn reaches(dinner: Dinner, turn: Turn, seat: Seat) -> Bool {
 }
 
 test "in whole games, everyone takes their turns, and the adults in earshot give their tokens" {
-  for evening in played_either_way(each(0..24)).evenings {
+  for evening in played(each(:busily, :with_mentors), u32(each(0..12))).evenings {
     dinner = evening.dinner
     courses = dinner.turns.map(turn => Int(turn.course))
     expect courses == courses.sorted()
@@ -183,7 +183,7 @@ test "in whole games, everyone takes their turns, and the adults in earshot give
 
 test "in whole games, a mentor shields their pupil's turns alone, and rewards the first" {
   var coached = 0
-  for evening in played_with_mentors(u32(each(0..12))).evenings {
+  for evening in played(:with_mentors, u32(each(0..12))).evenings {
     dinner = evening.dinner
     for turn in dinner.turns {
       coach = model_coach(dinner.guests, turn.seat, turn.role, turn.course)
@@ -204,7 +204,7 @@ test "in whole games, a mentor shields their pupil's turns alone, and rewards th
 }
 
 test "in whole games, a child wins a role with the first turn that earns it, and keeps it" {
-  chronicle = played_either_way(each(0..24))
+  chronicle = played(each(:busily, :with_mentors), u32(each(0..12)))
   var totals = Map<(Id, Role), Int>(), held = Map<Id, Role>(), lessons = Map<(Id, Id), Set<Int>>()
   for guest in chronicle.evenings[0].dinner.guests {
     if guest.person.role is some(role) { held[guest.person.id] = role }

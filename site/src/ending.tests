@@ -3,8 +3,8 @@ import ./chronicle { Chronicle }
 import ./marlowes { beside_alfie, hugo, quiz_years }
 import ./plan { Plan }
 import ./roles { Job, Role }
-import ./sample { adult, child, played_with_mentors }
-import ./visits { open_game, plan_of }
+import ./sample { adult, child, plans_of, played }
+import ./visits { open_game }
 
 test "the tally tells those who missed out from those who still have time" {
   placed = adult(0, "Gus", role: :joker).person
@@ -149,11 +149,11 @@ fn roles_lost(history: Chronicle) -> List<Text> {
 
 test "a mentor who was raised here keeps their title and their place in the tally" with test_tabs {
   seed = u32(each(0, 3))
-  history = played_with_mentors(seed)
+  history = played(:with_mentors, seed)
   raised = history.family.people.filter(was_raised_here)
   expect raised.any(person => person.handed_down is not none)
 
-  tab = open_game(history.evenings.map(evening => plan_of(evening.dinner)), seed: seed)
+  tab = open_game(plans_of(history), seed: seed)
   crowned = raised.filter(person => {
     history.evenings.any(evening => {
       dinner = evening.dinner

@@ -1,5 +1,5 @@
 import test_tabs { BrowserTab, css, open_tab }
-import ./sample { played_busily }
+import ./sample { played }
 import ./visits { open_busy_game }
 
 with test_tabs
@@ -102,7 +102,7 @@ test "the ledger has room for all four of those who applaud the piano" {
 test "a family's busiest dinner has every turn in the ledger, and no text cut off, at any width" {
   set_time_limit(2m)
   seed = u32(each(0, 1, 13))
-  dinners = played_busily(seed).evenings.map(evening => copy evening.dinner)
+  dinners = played(:busily, seed).evenings.map(evening => copy evening.dinner)
   busiest = dinners.max_by(it => it.gifts.size + it.turns.size) else panic("a game has dinners")
   tab = open_busy_game(seed, busiest.year - 1964)
   tab.click("Serve dinner")

@@ -10,7 +10,7 @@ import ./memory { Memory }
 import ./moments
 import ./outlook
 import ./roles { Role }
-import ./sample { is_in_room, played_busily, played_carelessly, played_with_mentors }
+import ./sample { is_in_room, played }
 import ./turns { Cue, Turn }
 import ./wording { pursuit, reception, response }
 
@@ -443,28 +443,28 @@ fn check_album(game: Chronicle) -> Set<Topic> {
 test "every word of a caption is true, and was witnessed by its subject" {
   var topics = Set<Topic>()
   for seed in 0..12 {
-    for game in [played_busily(u32(seed)), played_carelessly(u32(seed))] {
+    for game in [played(:busily, u32(seed)), played(:carelessly, u32(seed))] {
       for topic in check_album(game) { topics.add(topic) }
     }
   }
 
   for seed in 0..6 {
-    for topic in check_album(played_with_mentors(u32(seed))) { topics.add(topic) }
+    for topic in check_album(played(:with_mentors, u32(seed))) { topics.add(topic) }
   }
 
   // These games reach every kind of passage.
   expect Topic.all.filter(topic => not topics.has(topic)) == []
 }
 
-test "the captions of any family are true" (seed: u32) { _ = check_album(played_busily(seed)) }
+test "the captions of any family are true" (seed: u32) { _ = check_album(played(:busily, seed)) }
 
 test "the captions of any family with mentors are true" (seed: u32) {
-  _ = check_album(played_with_mentors(seed))
+  _ = check_album(played(:with_mentors, seed))
 }
 
 // A caption has at most two of a person's turns, but the narration has them all.
 test "every turn is narrated as it went, and nobody looks up only if its card said so" (seed: u32) {
-  for evening in played_busily(seed).evenings {
+  for evening in played(:busily, seed).evenings {
     dinner = evening.dinner
     for at, sight in sights_of(evening) {
       :deed(deed) = moments.of_turn(evening, at).what else panic("a turn is a deed")

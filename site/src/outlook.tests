@@ -1,4 +1,4 @@
-import ./sample { adult, child, is_in_room, played_with_mentors }
+import ./sample { adult, child, is_in_room, played }
 
 test "past the fifth lesson, a card gives just the number" {
   (had, text) = each((4, "Lesson 5 of 5"), (5, "Lesson 6"))
@@ -8,7 +8,7 @@ test "past the fifth lesson, a card gives just the number" {
 }
 
 test "in whole games, a card foretells just the lessons that are had, and its reasons are true" {
-  chronicle = played_with_mentors(u32(each(0..12)))
+  chronicle = played(:with_mentors, u32(each(0..12)))
   var counts = Map<(Size, Size), Int>()
   for evening in chronicle.evenings {
     diners = evening.dinner.guests

@@ -2,8 +2,8 @@
 import test_tabs { BrowserTab, css }
 import ./marlowes { alfie, gus, hugo, mabel, piano_years, priya, quiz_years, sadie, umar, walt }
 import ./plan { Plan }
-import ./sample { played_with_mentors }
-import ./visits { open_busy_game, open_game, plan_of }
+import ./sample { plans_of, played }
+import ./visits { open_busy_game, open_game }
 
 with test_tabs
 
@@ -107,7 +107,7 @@ test "a child who changes roles is crowned again" {
 }
 
 test "a parent with nothing else to tell still gets a caption" {
-  plans = played_with_mentors(18).evenings.map(evening => plan_of(evening.dinner))
+  plans = plans_of(played(:with_mentors, 18))
   expect read(open_game(plans[..31], seed: 18), "Milo", 1994)
     == "Milo's daughter Bea was now the family's magician. Milo thought back to 1991, when Bea lost the queen of hearts and found her in the custard."
 }

@@ -1,5 +1,5 @@
 import ./chronicle { Chronicle }
-import ./sample { played_carelessly }
+import ./sample { played }
 
 test "the founders are centered over their children" {
   spots = lay_out(Chronicle(1).family)
@@ -8,7 +8,7 @@ test "the founders are centered over their children" {
 }
 
 test "everyone has a spot of their own, one row below their parents" {
-  family = played_carelessly(u32(each(0..20))).family
+  family = played(:carelessly, u32(each(0..20))).family
   spots = lay_out(family)
   expect spots.map(spot => spot.id) == family.people.map(person => person.id)
   for spot in spots {

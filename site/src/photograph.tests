@@ -1,6 +1,6 @@
 import test_tabs { css, open_tab }
 import ./marlowes { piano_years }
-import ./sample { played_busily }
+import ./sample { played }
 import ./visits { open_busy_game, open_game }
 
 with test_tabs
@@ -25,7 +25,7 @@ test "a window under 600 pixels wide names everyone under the picture, and a wid
 }
 
 test "the fullest table is named in its seating's order, with nothing cut off" {
-  dinners = played_busily(13).evenings.map(evening => copy evening.dinner)
+  dinners = played(:busily, 13).evenings.map(evening => copy evening.dinner)
   fullest = dinners.max_by(dinner => dinner.guests.size) else panic("a game has dinners")
   names = fullest.guests.map(guest => copy guest.person.name)
   expect names.size == 14

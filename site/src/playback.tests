@@ -1,8 +1,8 @@
 import test_tabs { BrowserTab, css, open_tab, wait }
 import ./chronicle { Chronicle }
 import ./marlowes { piano_years, quiz_years }
-import ./sample { played_busily }
-import ./visits { open_game, plan_of }
+import ./sample { plans_of, played }
+import ./visits { open_game }
 
 with test_tabs
 
@@ -177,10 +177,10 @@ type Sample = handing_down | fullest_table
 fn serve_paused(sample: Sample, width: Int, height: Int) -> (BrowserTab, List<Text>) {
   (seed, history, at) = match sample {
     :handing_down => (u32(1), Chronicle(1, quiz_years(5)), 4)
-    :fullest_table => (u32(13), played_busily(13), 17)
+    :fullest_table => (u32(13), played(:busily, 13), 17)
   }
 
-  plans = history.evenings.map(evening => plan_of(evening.dinner))
+  plans = plans_of(history)
   tab = open_game(plans[..at], seed: seed, next: plans[at])
   tab.resize(width, height)
   tab.click("Serve dinner")

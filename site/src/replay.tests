@@ -10,7 +10,7 @@ import ./family { Person }
 import ./marlowes { piano_years }
 import ./memory { Memory }
 import ./plan { Plan }
-import ./sample { played_carelessly, played_with_mentors }
+import ./sample { played }
 
 test "a saved game replays to the same family" {
   people = Chronicle(1, List.filled(36, Plan {})).family.people
@@ -77,7 +77,7 @@ test "a save from before mentors keeps its album, and can take one at its next d
 // Forty games have new seats, jobs, chores and a storyteller each year. In the rest the plan is
 // left as it was, so newcomers find their own seats.
 fn pinned_games() -> List<Chronicle> {
-  List.filled_by(40, seed => played_carelessly(u32(seed)))
+  List.filled_by(40, seed => played(:carelessly, u32(seed)))
     + List.filled_by(5, seed => Chronicle(u32(seed), piano_years(36)))
 }
 
@@ -145,7 +145,7 @@ test "the pinned games have the same captions, for everyone and for each person"
 
 test "twelve games with mentors have the same people, dinners and captions" {
   set_time_limit(2m)
-  games = List.filled_by(12, seed => played_with_mentors(u32(seed)))
+  games = List.filled_by(12, seed => played(:with_mentors, u32(seed)))
   expect fingerprint(games.flat_map(game => game.family.people.map(describe_person)))
     == "b6d7cc7f855c006b"
   expect fingerprint(games.flat_map(game => game.evenings.map(describe_evening)))

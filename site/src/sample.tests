@@ -3,6 +3,7 @@
 import random
 import ./choice { Attempt }
 import ./chronicle { Chronicle }
+import ./dinner { Dinner }
 import ./family { Family, Id, Person }
 import ./founding
 import ./guests { Guest }
@@ -31,18 +32,12 @@ pub fn child(id: Id, name: Str, intent: Role, won: Size = 0, is_shy: Bool = fals
 }
 
 // A plan that scatters the seats and jobs, and that often asks for the impossible. The answers in
-// replay.tests depend on these plans.
+// replay.tests depend on these plans, and on the two kinds below.
 fn careless_plan(edit rng: random.Rng, family: Family) -> Plan {
   var plan = Plan { seating: family.people.map(person => person.id), teller: rng.below(20) }
   rng.shuffle(edit plan.seating)
   for job in rng.sample(Job.all, 6) { plan.assign(rng.below(family.people.size), job) }
   plan
-}
-
-pub fn played_carelessly(seed: u32) -> Chronicle {
-  var chronicle = Chronicle(seed), rng = random.new(seed)
-  while not chronicle.is_finished() { chronicle.serve(careless_plan(edit rng, chronicle.family)) }
-  chronicle
 }
 
 // A plan that keeps the kitchen full, often with the eldest, and that favors the children.
@@ -62,15 +57,6 @@ fn busy_plan(edit rng: random.Rng, family: Family, year: Int) -> Plan {
   }
 
   plan
-}
-
-pub fn played_busily(seed: u32) -> Chronicle {
-  var chronicle = Chronicle(seed), rng = random.new(seed)
-  while not chronicle.is_finished() {
-    chronicle.serve(busy_plan(edit rng, chronicle.family, chronicle.year()))
-  }
-
-  chronicle
 }
 
 // A busy plan that mostly keeps last year's pairs, seats them together, and gives each pupil the
@@ -100,19 +86,38 @@ fn mentoring_plan(edit rng: random.Rng, family: Family, year: Int, last: Plan) -
   plan
 }
 
-pub fn played_with_mentors(seed: u32) -> Chronicle {
+// How a whole game is planned. Only the last of these has mentors.
+pub type Style = carelessly | busily | with_mentors
+
+pub fn played(style: Style, seed: u32) -> Chronicle {
   var chronicle = Chronicle(seed), rng = random.new(seed), plan = Plan {}
   while not chronicle.is_finished() {
-    plan = mentoring_plan(edit rng, chronicle.family, chronicle.year(), plan)
+    plan = match style {
+      :carelessly => careless_plan(edit rng, chronicle.family)
+      :busily => busy_plan(edit rng, chronicle.family, chronicle.year())
+      :with_mentors => mentoring_plan(edit rng, chronicle.family, chronicle.year(), plan)
+    }
+
     chronicle.serve(plan)
   }
 
   chronicle
 }
 
-// Twelve games without mentors, and then twelve with them.
-pub fn played_either_way(number: Int) -> Chronicle {
-  if number < 12 { played_busily(u32(number)) } else { played_with_mentors(u32(number - 12)) }
+// The plans that would play this game again, from its seed.
+pub fn plans_of(game: Chronicle) -> List<Plan> {
+  game.evenings.map(evening => plan_of(evening.dinner))
+}
+
+fn plan_of(dinner: Dinner) -> Plan {
+  var plan = Plan { seating: dinner.guests.map(guest => guest.person.id) }
+  for guest in dinner.guests {
+    if guest.job is some(job) { plan.assign(guest.person.id, job) }
+    if guest.mentor is some(mentor) { plan.pair(guest.person.id, mentor) }
+    if guest.is_teller { plan.teller = guest.person.id }
+  }
+
+  plan
 }
 
 // This is worked out afresh from the job and the age, so as not to share a slip with `Guest.place`.

@@ -1,8 +1,7 @@
-import ./sample { played_busily, played_with_mentors }
+import ./sample { played }
 
 test "a portrait has each person's crown as it was after dinner, and every token that was given" {
-  seed = u32(each(0..6))
-  chronicle = if each(false, true) { played_with_mentors(seed) } else { played_busily(seed) }
+  chronicle = played(each(:busily, :with_mentors), u32(each(0..6)))
   for at, evening in chronicle.evenings {
     (dinner, picture) = (evening.dinner, portrait(evening))
     expect picture.poses.map(pose => pose.guest) == dinner.guests

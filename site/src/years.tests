@@ -1,11 +1,10 @@
 import ./chronicle { Chronicle }
 import ./marlowes { hugo, umar }
 import ./plan { Plan }
-import ./sample { played_carelessly, played_with_mentors }
+import ./sample { played }
 
 test "couples move together, no child is left behind, and only a single adult marries" {
-  seed = u32(each(0..40))
-  chronicle = if each(false, true) { played_with_mentors(seed) } else { played_carelessly(seed) }
+  chronicle = played(each(:carelessly, :with_mentors), u32(each(0..40)))
   people = chronicle.family.people
   for evening in chronicle.evenings {
     dinner = evening.dinner
