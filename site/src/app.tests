@@ -61,22 +61,6 @@ test "the rules open and close" {
   expect not tab.is_visible(role(:dialog))
 }
 
-test "a save that can't be read gives a fresh game, and an impossible plan is repaired" {
-  tab = open_tab("/")
-  tab.store(:local, "family", "not a family")
-  tab.reload()
-  expect tab.is_visible("The Marlowe family, 1964")
-
-  tab.store(
-    :local,
-    "family",
-    `{"plans": [{"seating": [7, 7, 99], "jobs": [[0, "piano"]], "teller": 50}]}`,
-  )
-  tab.reload()
-  tab.click("Album")
-  expect tab.count(css(".sitter")) == 8 and tab.texts(css(".name-card"))[0] == "Sadie"
-}
-
 test "clicking about at random breaks nothing" {
   set_time_limit(3m)
   tab = open_game(piano_years(each(0, 12, 34)))

@@ -80,6 +80,16 @@ test "several quiet years pass in one press, and each gets its photograph" {
   expect tab.count(css(".year")) == 7
 }
 
+test "a year can be tried again, from the same plan" {
+  tab = open_tab("/")
+  tab.type("Job for Gus", "piano")
+  tab.click("Serve dinner")
+  tab.click("Skip to the photograph")
+  tab.click("Try this year again")
+  expect tab.is_visible("The Marlowe family, 1964") and tab.value("Job for Gus") == "piano"
+  expect tab.count(css(".progress")) == 0
+}
+
 test "taking a dinner back takes back the baby who was being followed" {
   tab = open_game(piano_years(2))
   tab.click("Serve dinner")

@@ -1,8 +1,41 @@
-import test_tabs { BrowserTab, css, open_tab }
+import test_tabs { BrowserTab, css, open_tab, wait }
 import ./marlowes { piano_years }
 import ./visits { open_game }
 
 with test_tabs
+
+test "a reload in the middle of dinner keeps that dinner, and the plan carries over" {
+  tab = open_tab("/")
+  tab.type("Job for Gus", "piano")
+  tab.click("Serve dinner")
+  wait(5s)
+  tab.reload()
+  expect tab.is_visible("The Marlowe family, 1965") and tab.value("Job for Gus") == "piano"
+}
+
+test "two tabs share one game, and neither loses the other's dinner" {
+  (first, second) = (open_tab("/"), open_tab("/"))
+  first.click("Serve dinner")
+  second.click("Serve dinner")
+  expect first.is_visible("The Marlowe family, 1966") and first.is_visible("Serve dinner")
+  expect second.is_visible("The Marlowe family, 1965") and second.is_visible("Pause")
+}
+
+test "a save that can't be read gives a fresh game, and an impossible plan is repaired" {
+  tab = open_tab("/")
+  tab.store(:local, "family", "not a family")
+  tab.reload()
+  expect tab.is_visible("The Marlowe family, 1964")
+
+  tab.store(
+    :local,
+    "family",
+    `{"plans": [{"seating": [7, 7, 99], "jobs": [[0, "piano"]], "teller": 50}]}`,
+  )
+  tab.reload()
+  tab.click("Album")
+  expect tab.count(css(".sitter")) == 8 and tab.texts(css(".name-card"))[0] == "Sadie"
+}
 
 const message = "Your saved family couldn't be read, so this is a new one."
 

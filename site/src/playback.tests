@@ -66,33 +66,6 @@ test "the narration doesn't say that anyone looked at the snow when nobody did" 
     and not narration(tab).contains("look at")
 }
 
-test "a reload in the middle of dinner keeps that dinner, and the plan carries over" {
-  tab = open_tab("/")
-  tab.type("Job for Gus", "piano")
-  tab.click("Serve dinner")
-  wait(5s)
-  tab.reload()
-  expect tab.is_visible("The Marlowe family, 1965") and tab.value("Job for Gus") == "piano"
-}
-
-test "a year can be tried again, from the same plan" {
-  tab = open_tab("/")
-  tab.type("Job for Gus", "piano")
-  tab.click("Serve dinner")
-  tab.click("Skip to the photograph")
-  tab.click("Try this year again")
-  expect tab.is_visible("The Marlowe family, 1964") and tab.value("Job for Gus") == "piano"
-  expect tab.count(css(".progress")) == 0
-}
-
-test "two tabs share one game, and neither loses the other's dinner" {
-  (first, second) = (open_tab("/"), open_tab("/"))
-  first.click("Serve dinner")
-  second.click("Serve dinner")
-  expect first.is_visible("The Marlowe family, 1966") and first.is_visible("Serve dinner")
-  expect second.is_visible("The Marlowe family, 1965") and second.is_visible("Pause")
-}
-
 test "a crown appears with the turn that wins it, and not before" {
   tab = open_game(piano_years(3))
   tab.click("Serve dinner")
