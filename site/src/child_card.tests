@@ -31,6 +31,33 @@ test "sending the holder to the kitchen clears the way, though a shy child needs
   expect tab.value("Job for Hugo") == "dishes"
 }
 
+test "a card offers only the jobs that its child is old enough for, and marks a free role" {
+  tab = open_tab("/")
+  jobs: List<Text> = [
+    "No job", "Read the crackers (joker)", "Set the quiz (scholar)", "Pass the plates (helper)",
+    "Start the debate (rebel, free)", "Give the toast (peacemaker)",
+    "Play the piano (entertainer, free)", "Make the wish (dreamer)",
+  ]
+  chores: List<Text> = [
+    "Baste the bird (kitchen)",
+    "Stir the custard (kitchen)",
+    "Wash up (kitchen)",
+  ]
+  expect tab.texts(css("select[aria-label='Job for Hugo'] option")) == jobs + chores
+  expect tab.texts(css("select[aria-label='Job for Gus'] option")) == jobs
+  expect tab.texts(css(".child[data-name=Sadie] .too-small"))
+    == ["Too small for a job or the story until the age of 5."]
+}
+
+test "a card lists a child's own idea, their job and their story, in that order" {
+  tab = open_tab("/")
+  tab.type("Job for Gus", "piano")
+  tab.click("Ask Gus for the story")
+  expect tab.texts(css(".child[data-name=Gus] .prospects li > span"))
+    == ["Wants to try Dreamer", "Has a job as Entertainer", "Tells the story as Dreamer"]
+  expect prospects(tab, "Gus")[2] == "Alfie, the dreamer, will steal it during the story."
+}
+
 test "a job moves from one child to another, and can be taken away" {
   tab = open_tab("/")
   tab.type("Job for Hugo", "piano")

@@ -11,6 +11,10 @@ fn dine(tab: BrowserTab, year: Int) {
   tab.click("On to {year + 1}")
 }
 
+test "the opening note asks whether the shy child could become the entertainer" {
+  expect open_tab("/").texts(css(".bulletin"))[0].ends_with("Could shy Gus become the entertainer?")
+}
+
 test "a wedding adds a chair, a leaf and a role" {
   tab = open_tab("/")
   dine(tab, 1964)
@@ -24,6 +28,17 @@ test "a wedding adds a chair, a leaf and a role" {
   expect tab.count(css(".leaf")) == 1 and tab.count(css(".token")) == 18
   expect tab.texts(css(".seat-card b"))[1..3] == ["Umar", "Cleo"]
   expect tab.texts(css(".holders li")).last() == "Gossip free"
+}
+
+test "a baby is in the news, on a place card and in the album before their first dinner" {
+  tab = open_game(List.filled(1967 - 1964, Plan {}))
+  expect tab.texts(css(".bulletin li"))
+    == ["Umar and Cleo have a new baby, Idris.", "It's time for another leaf in the table."]
+  expect tab.texts(css(".seat-card")).has("Idris newborn")
+
+  tab.click("Album")
+  tab.type("Follow", "Follow Idris")
+  expect tab.texts(css(".life hgroup > :is(h3, p)")) == ["Idris, the baby", "Born in 1967"]
 }
 
 test "the years pass until there's news, or a child wins a role" {

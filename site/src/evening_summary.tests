@@ -30,6 +30,16 @@ test "the ledger accounts for each adult's three tokens" {
   ]
 }
 
+test "the ledger ends with the story, and says who stole it" {
+  tab = open_tab("/")
+  tab.type("Job for Gus", "piano")
+  tab.click("Ask Gus for the story")
+  tab.click("Serve dinner")
+  tab.click("Skip to the photograph")
+  expect [1, 2, 3, 4, 5].filter_map(number => column(tab, number).last())
+    == ["Story", "Gus", "Dreamer", "0", "Upstaged by Alfie"]
+}
+
 test "the photograph shows the tokens over the heads of those who won them" {
   tab = after_first_dinner()
   halos = ["Priya", "Umar", "Mabel", "Sadie", "Gus", "Hugo", "Walt", "Alfie"].map(name => {

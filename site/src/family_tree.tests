@@ -1,5 +1,6 @@
 import test_tabs { css }
 import ./marlowes { hugo, piano_years, priya, quiz_years, umar }
+import ./plan { Plan }
 import ./visits { open_game }
 
 with test_tabs
@@ -15,6 +16,14 @@ test "the tree shows ages, roles and those who have gone, and leads to the album
 
   tab.click("Follow Alfie through the album")
   expect tab.texts(css(".life h3")) == ["Alfie, the family's dreamer"]
+}
+
+test "the tree says when someone moved away, and still shows their role" {
+  tab = open_game(List.filled(36, Plan {}))
+  tab.click("Family")
+  expect tab.texts(css("[data-name=Hugo]")) == ["Hugo left in 1975"]
+  expect tab.texts(css("[data-name=Mabel]")) == ["Mabel left in 1987 Helper"]
+  expect tab.texts(css("[data-name=Walt]")) == ["Walt left in 1987 Scholar"]
 }
 
 test "the tree says what a mentor once was, from the handing down on" {

@@ -88,6 +88,38 @@ test "a parent who handed the role down only thinks back" {
   expect read(tab, "Mabel", 1968).ends_with(mabel_on_hugo)
 }
 
+test "a pupil who wins another role has the lesson told first, and their mentor keeps the crown" {
+  tab = open_game(piano_years(3))
+  tab.focus("Move Gus")
+  for key in ["space", "right", "space"] { tab.press(key) }
+  tab.type("Mentor for Gus", "Walt")
+  tab.type("Job for Gus", "quiz")
+  tab.click("Ask Gus for the story")
+  tab.click("Serve dinner")
+  tab.click("Skip to the photograph")
+  shown = tab.texts(css("figcaption p"))
+  tab.click("On to 1968")
+  expect tab.texts(css(".holders li"))[1] == "Scholar Walt"
+
+  (pupil, mentor) = (read(tab, "Gus", 1967), read(tab, "Walt", 1967))
+  expect pupil
+    == "Gus had his first lesson as the scholar during the soup, while Walt whispered the cues. Gus told a story and did all the voices. Priya, Umar, Cleo and 3 others applauded. It began in 1964, when a shy child of 7 played the piano. Now Gus was the family's entertainer. Gus also set a fiendish quiz."
+  expect mentor
+    == "Walt looked impressed when Gus set a fiendish quiz. Walt gave Gus his first lesson as the scholar, and whispered the cues. {walt_on_gus}"
+  expect shown.has(pupil) and shown.has(mentor)
+}
+
+test "a chore comes between a handing down and the thinking back, and doesn't lower the caption" {
+  var plans = quiz_years(5)
+  plans[4].assign(walt, :dishes)
+  tab = open_game(plans)
+  expect read(tab, "Walt", 1968)
+    == "Walt looked impressed when Hugo set a fiendish quiz. Walt gave Hugo his fifth lesson as the scholar, and looked on with pride. Walt handed the scholar's crown to Hugo. Walt spent the pudding course in the kitchen, washing up. Walt thought back to 1964, when Hugo disqualified the whole table from the quiz."
+
+  expected = ["Hugo", "Walt", "Gus", "Priya", "Sadie"].map(name => read(tab, name, 1968))
+  expect read(tab, "everyone", 1968) == expected.join("")
+}
+
 test "two children who are crowned at one dinner are told of in order" {
   var plans = quiz_years(5)
   for edit plan in plans { plan.assign(gus, :piano) }

@@ -1,4 +1,6 @@
 import test_tabs { css, open_tab }
+import ./plan { Plan }
+import ./visits { open_game }
 
 with test_tabs
 
@@ -22,4 +24,10 @@ test "the roles are listed with their holders" {
   tab = open_tab("/")
   expect tab.texts(css(".holders li > :last-child"))
     == ["Umar", "Walt", "Mabel", "free", "Priya", "free", "Alfie"]
+}
+
+test "a year with no children has no cards, and says why" {
+  tab = open_game(List.filled(1989 - 1964, Plan {}), seed: 0)
+  expect tab.is_visible("The Marlowe family, 1989") and tab.count(css(".child")) == 0
+  expect tab.is_visible("There are no children old enough to try anything this year.")
 }
