@@ -10,7 +10,11 @@ pub type Note = routine | effort | arrival | turning_point | triumph
 
 pub data Caption { key subject: Id, text: Text, note: Note }
 
-data Try { year: Int, who: Someone, deed: Deed }
+// A sentence or two of a caption, and how notable they make it.
+data Passage { text: Text, note: Note = :routine }
+
+// Anyone's turn, as the owner of a Memory saw it.
+data SeenTurn { year: Int, who: Someone, deed: Deed }
 
 // Returns none if the person wasn't at that year's dinner, or there's nothing to say.
 pub fn caption(memory: Memory, year: Int) -> Caption? {
@@ -20,43 +24,22 @@ pub fn caption(memory: Memory, year: Int) -> Caption? {
 
   tonight = memory.moments.filter(moment => moment.year == year)
   own = tonight.filter(moment => moment.who.id == memory.owner)
-  earlier =
-    tries(memory.moments.filter(moment => moment.year < year and moment.who.id == memory.owner))
 
-  var sentences = own.filter_map(occasion), note = Note.routine
-  if own.any(moment => moment.what is :welcome | :toast(_, _)) { note = :arrival }
-
-  // A caption leads with the turn that went best, and the child's own choice wins a tie.
-  turns = tries(own)
-    .sorted_by(it => (not it.deed.is_triumph, -it.deed.givers.size, not it.deed.is_chosen))
-
-  // A lesson follows the pupil's turns, unless that would take the last word from a crowning.
-  learned = lesson(own, :pupil)
-  is_crowned = turns.any(it => it.deed.is_triumph)
-  if is_crowned and learned is some(sentence) { sentences.push(sentence) }
-  if turns.first() is some(best) {
-    (lead, lead_note) = lead_sentence(best, earlier)
-    sentences.push(lead)
-    if Int(lead_note) > Int(note) { note = lead_note }
-    if turns.first_where(it => it.deed.role != best.deed.role) is some(other) {
-      sentences.push(aside(other))
-    }
+  // The passages are added in the order in which they're read.
+  var passages = own.filter_map(occasion)
+  passages.append(own_turns(own, memory, year))
+  if attention_paid(tonight, memory.owner) is some(it) { passages.push(it) }
+  if teaching(tonight, memory.owner) is some(it) { passages.push(it) }
+  passages.append(own.filter_map(chore))
+  if passages.is_empty() { passages.append(own.filter_map(bedtime)) }
+  for won in children_crowned(memory, year) {
+    if announcement(won, memory) is some(it) { passages.push(it) }
+    if recollection(won, memory, passages) is some(it) { passages.push(it) }
   }
 
-  if not is_crowned and learned is some(sentence) { sentences.push(sentence) }
-  if attention_paid(tonight, memory.owner) is some(sentence) { sentences.push(sentence) }
-  if teaching(tonight, memory.owner) is some((sentence, teaching_note)) {
-    sentences.push(sentence)
-    if Int(teaching_note) > Int(note) { note = teaching_note }
-  }
-
-  sentences.append(own.filter_map(moment => absence(moment, sentences.is_empty())))
-
-  // This leaves the note alone, since that decides whose captions go under the photograph.
-  for won in children_crowned(memory, year) { share_in(won, memory, edit sentences) }
-
-  if sentences.is_empty() { return none }
-  Caption { subject: memory.owner, text: sentences.join(" "), note }
+  // A caption is as notable as its most notable passage.
+  note = (try passages.max_by(it => Int(it.note))).note
+  Caption { subject: memory.owner, text: passages.map(it => it.text[..]).join(" "), note }
 }
 
 // The captions of those with something new to tell, the most notable first.
@@ -68,70 +51,91 @@ pub fn notable(memories: [Memory], year: Int) -> List<Caption> {
   if news.is_empty() { written.reversed()[..min(2, written.size)] } else { news }
 }
 
-fn tries(moments: [Moment]) -> List<Try> {
+fn turns_in(moments: [Moment]) -> List<SeenTurn> {
   moments.filter_map(moment => {
     :deed(deed) = moment.what else return none
-    Try { year: moment.year, who: moment.who, deed }
+    SeenTurn { year: moment.year, who: moment.who, deed }
   })
 }
 
-fn occasion(moment: Moment) -> Text? {
+fn occasion(moment: Moment) -> Passage? {
   name = moment.who.name
-  match moment.what {
+  text = match moment.what {
     :welcome if moment.who.age == 0 => "Baby {name} was passed round the table like the bread."
     :welcome => "{name} sat down with the family for the first time."
     :toast(absent, :died) => "{name} raised a glass to the memory of {absent}."
     :toast(absent, :moved_away) => "{name} raised a glass to {absent}, far away."
-    else => none
+    else => return none
   }
+
+  Passage { text, note: :arrival }
 }
 
-// Bedtime is only worth a mention if nothing else was.
-fn absence(moment: Moment, is_all: Bool) -> Text? {
-  name = moment.who.name
-  match moment.what {
-    :chore(job) =>
-      "{name} spent the {moment.course.name} course in the kitchen, {wording.chore(job)}."
-    :sleep if is_all => "{name} gurgled through the soup, and was asleep long before the end."
-    else => none
+// A person's best turn tonight, any in another role, and the lesson that they had.
+fn own_turns(own: [Moment], memory: Memory, year: Int) -> List<Passage> {
+  // The turn that went best leads, and the child's own choice wins a tie.
+  turns = turns_in(own)
+    .sorted_by(it => (not it.deed.is_triumph, -it.deed.givers.size, not it.deed.is_chosen))
+  best = turns.first() else return []
+  earlier = turns_in(memory.moments.filter(it => it.year < year and it.who.id == memory.owner))
+
+  var passages: List<Passage> = [lead(best, earlier)]
+  if turns.first_where(it => it.deed.role != best.deed.role) is some(other) {
+    passages.push(aside(other))
   }
+
+  // A lesson follows the turns, but comes before a crowning, to which it would be an anticlimax.
+  if lesson(own, :pupil) is some(text) {
+    passages.insert(if best.deed.is_triumph { 0 } else { passages.size }, Passage { text })
+  }
+
+  passages
 }
 
 // Places a turn in the story of the person's earlier ones.
-fn lead_sentence(now: Try, earlier: [Try]) -> (Text, Note) {
+fn lead(now: SeenTurn, earlier: [SeenTurn]) -> Passage {
   (who, deed) = (now.who, now.deed)
   told = "{bit(who, deed).told}. {reception(deed)}"
   name = if deed.is_shy { "shy {who.name}" } else { "{who.name}" }
   alike = earlier.filter(it => it.deed.role == deed.role)
 
   if deed.is_triumph {
-    return ("{who.name} {told} {crowning(now, alike)}", :triumph)
+    return Passage { text: "{who.name} {told} {crowning(now, alike)}", note: :triumph }
   }
 
   if deed.is_holder {
-    return ("{who.name}, the family's {noun(deed.role)}, {told}", :routine)
+    return Passage { text: "{who.name}, the family's {noun(deed.role)}, {told}" }
   }
 
-  if who.age >= age_of_adulthood { return ("{who.name} {told}", :routine) }
-  if not deed.is_chosen { return ("Handed a job, {name} {told}", :effort) }
+  if who.age >= age_of_adulthood { return Passage { text: "{who.name} {told}" } }
+  if not deed.is_chosen {
+    return Passage { text: "Handed a job, {name} {told}", note: :effort }
+  }
 
-  previous =
-    earlier.last_where(it => it.deed.is_chosen) else return ("At {who.age}, {name} {told}", :effort)
+  previous = earlier.last_where(it => it.deed.is_chosen)
+    else return Passage { text: "At {who.age}, {name} {told}", note: :effort }
+
   won = earlier
     .filter(it => it.year == previous.year and it.deed.is_chosen)
     .sum(it => it.deed.givers.size)
   if previous.deed.role == deed.role {
-    return ("{persistence(won, now.year % 2 == 0)}, {name} {told}", :effort)
+    return Passage { text: "{persistence(won, now.year % 2 == 0)}, {name} {told}", note: :effort }
   }
 
   if not alike.is_empty() and alike.all(it => not it.deed.is_chosen) {
     opening = "It had started as a job, but now {who.name}'s heart was in it."
-    return ("{opening} {they(who.gender)} {told}", :turning_point)
+    return Passage { text: "{opening} {they(who.gender)} {told}", note: :turning_point }
   }
 
-  if won >= 2 { return ("For a change, {name} {told}", :effort) }
+  if won >= 2 {
+    return Passage { text: "For a change, {name} {told}", note: :effort }
+  }
+
   fate = if won == 0 { "fallen flat" } else { "barely caught on" }
-  ("{wording.pursuit(previous.deed.role)} had {fate}, so {name} {told}", :turning_point)
+  Passage {
+    text: "{wording.pursuit(previous.deed.role)} had {fate}, so {name} {told}",
+    note: :turning_point,
+  }
 }
 
 // Each opening has two forms, so that one year doesn't read just like the last.
@@ -144,7 +148,7 @@ table persistence(tokens_last_time: Int, is_even_year: Bool) -> Str {
   _     | false => "Sure of an audience"
 }
 
-fn crowning(now: Try, alike: [Try]) -> Text {
+fn crowning(now: SeenTurn, alike: [SeenTurn]) -> Text {
   role = noun(now.deed.role)
   first = alike.first() else return "In a single evening, the family had found its {role}."
   child = if first.deed.is_shy {
@@ -164,6 +168,19 @@ fn crowning(now: Try, alike: [Try]) -> Text {
   "{beginning} Now {now.who.name} was the family's {role}{succession}."
 }
 
+fn aside(other: SeenTurn) -> Passage {
+  (who, deed) = (other.who, other.deed)
+  outcome = if deed.upstaged_by is some(rival) {
+    ", but was upstaged by {rival.name}"
+  } else if deed.givers.is_empty() {
+    if deed.is_noticed { ", but got no more than a glance" } else { ", unnoticed" }
+  } else {
+    ""
+  }
+
+  Passage { text: "{who.name} also {bit(who, deed).told}{outcome}." }
+}
+
 // Tells of the first coached turn among these moments.
 fn lesson(moments: [Moment], side: Side) -> Text? {
   for moment in moments {
@@ -175,17 +192,45 @@ fn lesson(moments: [Moment], side: Side) -> Text? {
   none
 }
 
+// Says where an adult's attention went. The album is about the children, so they come first.
+fn attention_paid(tonight: [Moment], owner: Id) -> Passage? {
+  noticed = turns_in(tonight).filter(it => it.deed.givers.any(giver => giver.id == owner))
+  favorite = try noticed.max_by(it => {
+    (it.who.age < age_of_adulthood, it.deed.givers.count(giver => giver.id == owner))
+  })
+
+  giver = try favorite.deed.givers.first_where(giver => giver.id == owner)
+  (response, told) = (wording.response(favorite.deed.role), bit(favorite.who, favorite.deed).told)
+  Passage { text: "{giver.name} {response} when {favorite.who.name} {told}." }
+}
+
 // The lesson that a mentor gave tonight, and the role if they handed it down.
-fn teaching(tonight: [Moment], owner: Id) -> (Text, Note)? {
+fn teaching(tonight: [Moment], owner: Id) -> Passage? {
   coached = tonight.filter(it => it.what is :deed(deed) and deed.lesson?.mentor.id == owner)
   told = try lesson(coached, :mentor)
-  won = tries(coached).first_where(it => it.deed.is_triumph) else return (told, :effort)
+  won = turns_in(coached).first_where(it => it.deed.is_triumph)
+    else return Passage { text: told, note: :effort }
+
   mentor = (try won.deed.lesson).mentor
-  ("{told} {wording.handing_down(mentor.name, won.deed.role, won.who.name)}", :turning_point)
+  handing = wording.handing_down(mentor.name, won.deed.role, won.who.name)
+  Passage { text: "{told} {handing}", note: :turning_point }
+}
+
+fn chore(moment: Moment) -> Passage? {
+  :chore(job) = moment.what else return none
+  (name, course) = (moment.who.name, moment.course.name)
+  Passage { text: "{name} spent the {course} course in the kitchen, {wording.chore(job)}." }
+}
+
+fn bedtime(moment: Moment) -> Passage? {
+  :sleep = moment.what else return none
+  Passage {
+    text: "{moment.who.name} gurgled through the soup, and was asleep long before the end.",
+  }
 }
 
 // The turns with which a person saw their children win a role at one dinner, in order.
-fn children_crowned(memory: Memory, year: Int) -> List<Try> {
+fn children_crowned(memory: Memory, year: Int) -> List<SeenTurn> {
   claim every won in result {
     has_seen(memory, won)
       and won.year == year
@@ -199,16 +244,16 @@ fn children_crowned(memory: Memory, year: Int) -> List<Try> {
         and memory.children.has(it.who.id)
         and it.what is :deed(deed)
         and deed.is_triumph {
-      result.has(Try { year, who: it.who, deed })
+      result.has(SeenTurn { year, who: it.who, deed })
     }
   }
 
   theirs = memory.moments.filter(it => it.year == year and memory.children.has(it.who.id))
-  tries(theirs).filter(it => it.deed.is_triumph)
+  turns_in(theirs).filter(it => it.deed.is_triumph)
 }
 
 // The first turn that a person saw this child take in this role, if it was at an earlier dinner.
-fn first_seen(memory: Memory, won: Try) -> Try? {
+fn first_seen(memory: Memory, won: SeenTurn) -> SeenTurn? {
   claim if result is some(first) {
     has_seen(memory, first)
       and first.who.id == won.who.id
@@ -224,52 +269,28 @@ fn first_seen(memory: Memory, won: Try) -> Try? {
   }
 
   earlier = memory.moments.filter(it => it.year < won.year and it.who.id == won.who.id)
-  tries(earlier).filter(it => it.deed.role == won.deed.role).min_by(it => it.year)
+  turns_in(earlier).filter(it => it.deed.role == won.deed.role).min_by(it => it.year)
 }
 
-spec fn has_seen(memory: Memory, turn: Try) -> Bool {
+spec fn has_seen(memory: Memory, turn: SeenTurn) -> Bool {
   any it in memory.moments {
     it.year == turn.year and it.who == turn.who and it.what == :deed(turn.deed)
   }
 }
 
-// Adds a child's crowning to their parent's caption.
-fn share_in(won: Try, parent: Memory, edit sentences: List<Text>) {
-  child = won.who
-
+// A parent's word on their child's crowning. This and the recollection are routine, so
+// that they have no say in whose captions go under the photograph.
+fn announcement(won: SeenTurn, parent: Memory) -> Passage? {
   // A parent who handed the role down has already said so.
-  if won.deed.lesson?.mentor.id != parent.owner {
-    whose = "{parent.name}'s {wording.offspring(child.gender)}"
-    sentences.push("{whose} {child.name} was now the family's {noun(won.deed.role)}.")
-  }
+  if won.deed.lesson?.mentor.id == parent.owner { return none }
+  whose = "{parent.name}'s {wording.offspring(won.who.gender)}"
+  Passage { text: "{whose} {won.who.name} was now the family's {noun(won.deed.role)}." }
+}
 
-  first = first_seen(parent, won) else return
+// A parent thinks back to the child's first turn, or to their age if the caption has those words.
+fn recollection(won: SeenTurn, parent: Memory, so_far: [Passage]) -> Passage? {
+  first = try first_seen(parent, won)
   told = bit(first.who, first.deed).told
-  recalled = if sentences.any(it => it.contains(told)) { "was {first.who.age}" } else { told }
-  sentences.push("{parent.name} thought back to {first.year}, when {child.name} {recalled}.")
-}
-
-fn aside(other: Try) -> Text {
-  (who, deed) = (other.who, other.deed)
-  outcome = if deed.upstaged_by is some(rival) {
-    ", but was upstaged by {rival.name}"
-  } else if deed.givers.is_empty() {
-    if deed.is_noticed { ", but got no more than a glance" } else { ", unnoticed" }
-  } else {
-    ""
-  }
-
-  "{who.name} also {bit(who, deed).told}{outcome}."
-}
-
-// Says where an adult's attention went. The album is about the children, so they come first.
-fn attention_paid(tonight: [Moment], owner: Id) -> Text? {
-  noticed = tries(tonight).filter(it => it.deed.givers.any(giver => giver.id == owner))
-  favorite = try noticed.max_by(it => {
-    (it.who.age < age_of_adulthood, it.deed.givers.count(giver => giver.id == owner))
-  })
-
-  giver = try favorite.deed.givers.first_where(giver => giver.id == owner)
-  told = bit(favorite.who, favorite.deed).told
-  "{giver.name} {wording.response(favorite.deed.role)} when {favorite.who.name} {told}."
+  recalled = if so_far.any(it => it.text.contains(told)) { "was {first.who.age}" } else { told }
+  Passage { text: "{parent.name} thought back to {first.year}, when {won.who.name} {recalled}." }
 }
