@@ -164,7 +164,7 @@ fn crowning(now: SeenTurn, alike: [SeenTurn]) -> Text {
     "It began in {first.year}, when {child} {told}."
   }
 
-  succession = now.deed.lesson.map(it => ", as {it.mentor.name} had been") else ""
+  succession = now.deed.handed_down_by.map(mentor => ", as {mentor.name} had been") else ""
   "{beginning} Now {now.who.name} was the family's {role}{succession}."
 }
 
@@ -208,12 +208,14 @@ fn attention_paid(tonight: [Moment], owner: Id) -> Passage? {
 fn teaching(tonight: [Moment], owner: Id) -> Passage? {
   coached = tonight.filter(it => it.what is :deed(deed) and deed.lesson?.mentor.id == owner)
   told = try lesson(coached, :mentor)
-  won = turns_in(coached).first_where(it => it.deed.is_triumph)
-    else return Passage { text: told, note: :effort }
+  for turn in turns_in(coached) {
+    if turn.deed.handed_down_by is some(mentor) {
+      handing = wording.handing_down(mentor.name, turn.deed.role, turn.who.name)
+      return Passage { text: "{told} {handing}", note: :turning_point }
+    }
+  }
 
-  mentor = (try won.deed.lesson).mentor
-  handing = wording.handing_down(mentor.name, won.deed.role, won.who.name)
-  Passage { text: "{told} {handing}", note: :turning_point }
+  Passage { text: told, note: :effort }
 }
 
 fn chore(moment: Moment) -> Passage? {
@@ -282,7 +284,7 @@ spec fn has_seen(memory: Memory, turn: SeenTurn) -> Bool {
 // that they have no say in whose captions go under the photograph.
 fn announcement(won: SeenTurn, parent: Memory) -> Passage? {
   // A parent who handed the role down has already said so.
-  if won.deed.lesson?.mentor.id == parent.owner { return none }
+  if won.deed.handed_down_by?.id == parent.owner { return none }
   whose = "{parent.name}'s {wording.offspring(won.who.gender)}"
   Passage { text: "{whose} {won.who.name} was now the family's {noun(won.deed.role)}." }
 }

@@ -5,13 +5,21 @@ import ./choice { Attempt, choose }
 import ./dinner { Dinner, is_deserved, lesson_at, roles_follow, tries_at }
 import ./family { Family, Id, Person, age_of_adulthood, is_same_person }
 import ./founding { first_year }
-import ./guests { Guest }
+import ./guests { Guest, Seat }
 import ./plan { Plan, is_fit_pair, suits }
 import ./roles { Role }
 import ./years { News, exposures, last_year }
 
 // A dinner, the news that came before it, and the positions of the turns that won someone a role.
 pub data Evening { dinner: Dinner, news: List<News>, triumphs: List<Size> }
+
+// A handing down is a coached turn that won its role. If the turn at this position is one, this
+// returns the mentor's seat.
+pub fn Evening.handed_down_by(self, at: Size) -> Seat? {
+  require at < @dinner.turns.size
+
+  if @triumphs.has(at) { @dinner.turns[at].coached_by } else { none }
+}
 
 // `news` is what has happened since the last of the evenings.
 pub type Chronicle {

@@ -70,7 +70,7 @@ pub fn Dinner.tokens_won(self, seat: Seat) -> Int {
 }
 
 // Adds the evening to each child's past, and gives roles to those who've grown into them. Returns
-// the positions of the turns that won a role. A coached one won it from the mentor.
+// the positions of the turns that won a role.
 pub fn Dinner.leave_mark(self, edit family: Family) -> List<Size> {
   claim family.roles == old family.roles and family.people.size == old family.people.size
   claim every id in 0..family.people.size {
@@ -147,9 +147,15 @@ fn Dinner.mark_turn(self, at: Size, edit family: Family) -> Bool {
   is_earned = is_own_success and family.people[id].tokens_for(turn.role) >= tokens_for_a_role
   if not is_earned { return false }
 
-  mentor = @guests[turn.coached_by else return family.grant(id, turn.role)]
-  guest.next_lesson(mentor) >= lessons_for_a_role
-    and family.hand_down(turn.role, mentor.person.id, id)
+  // A role is won if it's free, unless the turn was coached. Then it's the mentor's to hand down.
+  match turn.coached_by {
+    none => family.grant(id, turn.role)
+    some(seat) => {
+      mentor = @guests[seat]
+      is_ready = guest.next_lesson(mentor) >= lessons_for_a_role
+      is_ready and family.hand_down(turn.role, mentor.person.id, id)
+    }
+  }
 }
 
 // The turn was a child's own choice, and won a token tonight and 18 in all. If it was coached, the

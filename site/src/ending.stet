@@ -56,7 +56,8 @@ fn handings_down(evening: Evening) -> List<Text> {
   dinner = evening.dinner
   evening.triumphs.filter_map(at => {
     turn = dinner.turns[at]
-    (mentor, pupil) = (dinner.guests[try turn.coached_by].person, dinner.guests[turn.seat].person)
+    mentor = dinner.guests[try evening.handed_down_by(at)].person
+    pupil = dinner.guests[turn.seat].person
     "{dinner.year}: {wording.handing_down(mentor.name, turn.role, pupil.name)}"
   })
 }

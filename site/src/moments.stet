@@ -3,7 +3,7 @@ import ./attention
 import ./chronicle { Evening }
 import ./dinner { Dinner }
 import ./family { Family, Id, Parting, Person }
-import ./guests { Guest, Place }
+import ./guests { Guest, Place, Seat }
 import ./looks { Gender }
 import ./roles { Course, Job, Role }
 import ./turns { Cue }
@@ -15,7 +15,7 @@ pub data Lesson { mentor: Someone, number: Int }
 
 // A turn as it looked to those in the room. `givers` has an entry for each token, and
 // `is_noticed` says whether any adult noticed it, even without giving one. Only a coached turn has
-// a `lesson`.
+// a `lesson`, and `handed_down_by` is its mentor if it won their role.
 pub data Deed {
   role: Role,
   cue: Cue,
@@ -27,6 +27,7 @@ pub data Deed {
   givers: List<Someone>,
   upstaged_by: Someone?,
   lesson: Lesson?,
+  handed_down_by: Someone?,
 }
 
 pub type Happening =
@@ -98,15 +99,20 @@ pub fn of_turn(evening: Evening, at: Size) -> Moment {
     is_holder: guest.person.role == turn.role,
     is_triumph: evening.triumphs.has(at),
     is_noticed: not attention.audience(dinner.guests, turn).is_empty(),
-    givers: dinner.gifts_to(at).map(gift => someone(dinner.guests[gift.from].person, dinner.year)),
-    upstaged_by: turn.upstaged_by.map(seat => someone(dinner.guests[seat].person, dinner.year)),
+    givers: dinner.gifts_to(at).map(gift => seated(dinner, gift.from)),
+    upstaged_by: turn.upstaged_by.map(seat => seated(dinner, seat)),
     lesson: turn.coached_by.map(seat => Lesson {
-      mentor: someone(dinner.guests[seat].person, dinner.year),
+      mentor: seated(dinner, seat),
       number: guest.next_lesson(dinner.guests[seat]),
     }),
+    handed_down_by: evening.handed_down_by(at).map(seat => seated(dinner, seat)),
   }
 
   moment(dinner, guest, turn.course, :deed(deed))
+}
+
+fn seated(dinner: Dinner, seat: Seat) -> Someone {
+  someone(dinner.guests[seat].person, dinner.year)
 }
 
 // A moment takes place wherever its subject is at the time.
@@ -208,5 +214,9 @@ pub spec fn tells_of_turn(it: Moment, evening: Evening, at: Int) -> Bool {
         and names(lesson.mentor, dinner.guests[seat])
         and lesson.number == 1 + guest.person.lessons.count(id => id == lesson.mentor.id)
       none => deed.lesson is none
+    }
+    and match deed.handed_down_by {
+      some(mentor) => deed.is_triumph and deed.lesson?.mentor == mentor
+      none => not deed.is_triumph or deed.lesson is none
     }
 }

@@ -107,8 +107,8 @@ view Narration(moment: Moment) {
   if deed.lesson is some(lesson) {
     <p class="lesson">
       {wording.lesson_told(:pupil, moment.who, deed.role, moment.course, lesson)}
-      if deed.is_triumph {
-        " {wording.handing_down(lesson.mentor.name, deed.role, moment.who.name)}"
+      if deed.handed_down_by is some(mentor) {
+        " {wording.handing_down(mentor.name, deed.role, moment.who.name)}"
       }
     </p>
   }

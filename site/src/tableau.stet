@@ -94,7 +94,7 @@ fn crown(evening: Evening, seat: Seat, turns_taken: Size) -> Role? {
   for at in evening.triumphs {
     if at >= turns_taken { continue }
     if turns[at].seat == seat { return turns[at].role }
-    if turns[at].coached_by == seat { return none }
+    if evening.handed_down_by(at) == seat { return none }
   }
 
   evening.dinner.guests[seat].person.role
