@@ -97,11 +97,8 @@ view Mentoring(guest: Guest, seat: Seat) {
         <option value={mentor.name}>"{mentor.name} ({noun(role)})"</option>
       }
     </DutyList>
-    if outlook.lesson(game.seated, seat) is some(forecast) {
-      <p class.doomed={not forecast.is_lesson}>{forecast.text}</p>
-    }
-    if outlook.is_out_of_time(guest, game.year) {
-      <p class="doomed">"There aren't enough dinners left for five lessons."</p>
+    for forecast in outlook.forecasts(game.seated, seat, game.year) {
+      <p class.doomed={not forecast.is_hopeful}>{forecast.text}</p>
     }
   </div>
 }

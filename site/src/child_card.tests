@@ -151,6 +151,7 @@ test "a card warns if the pupil will grow up before the fifth lesson" {
   tab.type("Mentor for Hugo", "Walt")
   tab.type("Job for Hugo", "quiz")
   expect forecast(tab, "Hugo") == "Lesson 1 of 5 {too_late}"
+  expect tab.texts(css(".mentoring .doomed")) == [too_late]
 
   tab = open_game(List.filled(1967 - 1964, Plan {}))
   tab.type("Mentor for Hugo", "Walt")

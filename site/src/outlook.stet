@@ -41,10 +41,16 @@ fn prospect(guests: [Guest], turn: Turn) -> Prospect {
   Prospect { cue: turn.cue, role: turn.role, is_hopeful: not audience.is_empty(), text }
 }
 
-pub data Forecast { is_lesson: Bool, text: Text }
+// A line on a pupil's card.
+pub data Forecast { key text: Text, is_hopeful: Bool }
+
+// Tonight's lesson, and then any warning. A child who has no mentor gets neither.
+pub fn forecasts(guests: [Guest], seat: Seat, year: Int) -> List<Forecast> {
+  [lesson(guests, seat), time_warning(guests[seat], year)].filter_map(it => it)
+}
 
 // Says which lesson a pupil will have, or else why there'll be none.
-pub fn lesson(guests: [Guest], seat: Seat) -> Forecast? {
+fn lesson(guests: [Guest], seat: Seat) -> Forecast? {
   pupil = guests[seat]
   mentor_seat = try guests.find_where(guest => guest.person.id == pupil.mentor)
   mentor = guests[mentor_seat]
@@ -53,7 +59,7 @@ pub fn lesson(guests: [Guest], seat: Seat) -> Forecast? {
   if turns.turns_of(guests).any(turn => turn.coached_by == mentor_seat) {
     number = pupil.next_lesson(mentor)
     goal = if number <= lessons_for_a_role { " of {lessons_for_a_role}" } else { "" }
-    return Forecast { is_lesson: true, text: "Lesson {number}{goal}" }
+    return Forecast { text: "Lesson {number}{goal}", is_hopeful: true }
   }
 
   reason = if (seat - mentor_seat).abs() != 1 {
@@ -65,22 +71,23 @@ pub fn lesson(guests: [Guest], seat: Seat) -> Forecast? {
     "a chore keeps {worker.name} in the kitchen during the {role.course.name}"
   }
 
-  Forecast { is_lesson: false, text: "No lesson, since {reason}." }
+  Forecast { text: "No lesson, since {reason}.", is_hopeful: false }
 }
 
-// Whether a pupil would fall short of five lessons even with one at every dinner, from this year's
+// Warns if a pupil would fall short of five lessons even with one at every dinner, from this year's
 // on.
-pub fn is_out_of_time(pupil: Guest, year: Int) -> Bool {
-  // It's so exactly when the earliest fifth lesson would come after the age of 17, or after 1999.
-  claim result
+fn time_warning(pupil: Guest, year: Int) -> Forecast? {
+  // It warns exactly when the earliest fifth lesson would come after the age of 17, or after 1999.
+  claim (result is not none)
     == (pupil.mentor is some(mentor) and {
       years_to_go = 4 - pupil.person.lessons.count(id => id == mentor)
       pupil.age + years_to_go > 17 or year + years_to_go > 1999
     })
 
-  mentor = pupil.mentor else return false
+  mentor = try pupil.mentor
   dinners_left = min(age_of_adulthood - pupil.age, last_year + 1 - year)
-  pupil.person.lessons_from(mentor) + dinners_left < lessons_for_a_role
+  if pupil.person.lessons_from(mentor) + dinners_left >= lessons_for_a_role { return none }
+  Forecast { text: "There aren't enough dinners left for five lessons.", is_hopeful: false }
 }
 
 // The roles that a child has won tokens for and that are free or their mentor's, with the most
