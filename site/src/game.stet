@@ -1,29 +1,18 @@
-// The game in progress, which is saved in the browser.
-import json { Json }
-import storage
+// The game in progress, and the player's moves. save.stet keeps it in the browser.
 import ./chronicle { Chronicle }
 import ./family { Id }
 import ./guests
 import ./memory { Memory }
 import ./plan { Plan }
 import ./roles { Job }
-
-// `plans` has one for each dinner that's been served, and `draft` is for the next.
-data Saved {
-  surname: Text = "Marlowe",
-  seed: u32 = 1,
-  plans: List<Plan> = [],
-  draft: Plan = Plan {},
-}
-
-Saved is Json
+import ./save { Saved }
 
 // A dinner is saved as soon as it's served, so watching it is only a replay of the last evening.
 pub type Phase = planning | watching | photograph
 
 pub var phase = Phase.planning
 
-live store = storage.slot("family", Saved {}, on.outside_change: @phase = :planning)
+live store = save.slot(on.outside_change: @phase = :planning)
 live seed = @store.value.seed
 live plans = @store.value.plans
 
@@ -33,31 +22,13 @@ pub live memories = @history.family.people.map(person => Memory(@history, person
 pub live year = @history.year()
 pub live draft = @store.value.draft.fitted(@history.family, @year)
 pub live seated = guests.seat(@history.family, @draft, @year)
+pub live is_loss_shown = @store.is_loss_shown
 
-// A tab that already has the family open keeps it, even if the save becomes unreadable.
-live is_save_lost = @store.is_unreadable and @store.found is none
-
-// Saving the new family hides that the old one was lost, so the notice is kept apart from the save.
-live notice = storage.slot("family.lost", false)
-pub live is_loss_shown = @is_save_lost or (@notice.value and @plans.is_empty())
-
-fn keep_notice(is_shown: Bool) {
-  if @notice.value != is_shown { @notice.set(is_shown) }
-}
-
-pub fn dismiss_loss() {
-  // This saves the table as it's laid, or a reload would find the unreadable save and say so again.
-  if @is_save_lost {
-    revise(_ => {})
-  }
-
-  keep_notice(false)
-}
+pub fn dismiss_loss() { @store.dismiss_loss(@draft) }
 
 fn revise(change: fn(edit Plan)) {
   var revised = copy @draft
   change(edit revised)
-  keep_notice(@is_loss_shown)
   @store.change(saved => saved.draft = copy revised)
 }
 
@@ -115,14 +86,13 @@ pub fn take_back() {
 }
 
 pub fn start_over(new_surname: Str) {
-  keep_notice(@is_loss_shown)
-  @store.set(Saved { surname: new_surname, seed: u32(Random.below(1_000_000_000)) })
+  fresh = Saved { surname: new_surname, seed: u32(Random.below(1_000_000_000)) }
+  @store.change(saved => saved = copy fresh)
   @phase = :planning
 }
 
 // Plans are dropped if another tab has moved the game on since they were made.
 fn record(new_plans: [Plan]) {
-  keep_notice(false)
   (family_seed, served) = (@seed, @plans.size)
   @store.change(saved => {
     if saved.seed == family_seed and saved.plans.size == served and new_plans.last() is some(last) {

@@ -1,3 +1,4 @@
+// Saving the game, sharing it between tabs, and the notice of a save that can't be read.
 import test_tabs { BrowserTab, css, open_tab, wait }
 import ./marlowes { piano_years }
 import ./visits { open_game }
@@ -140,6 +141,18 @@ test "taking a dinner back doesn't bring the message back, whatever came before"
   set_time_limit(2m)
   before = each(Step.reload, :plan, :new_family, :dismiss, :restore, :serve)
   check_steps([:damage(:not_json), before, :take_back, :reload])
+}
+
+test "a dinner ends the message for good, even if that save is then emptied" {
+  tab = open_tab("/")
+  tab.store(:local, "family", "not a family")
+  tab.reload()
+  tab.type("Job for Gus", "piano")
+  expect tab.stored(:local, "family.lost") == "true"
+  tab.click("Serve dinner")
+  tab.store(:local, "family", `{}`)
+  tab.reload()
+  expect tab.is_visible("The Marlowe family, 1964") and not tab.is_visible(message)
 }
 
 test "the message goes even if the browser's storage is full" {
