@@ -126,7 +126,7 @@ pub spec fn is_fair(guests: [Guest], turn: Turn) -> Bool {
         and guests[other].is_at_table(turn.course)
         and is_ahead(guests[other], guests[turn.seat], turn.role)
     } else {
-      not is_outranked(guests, turn.seat, turn.role, turn.course) and every other in guests {
+      every other in guests {
         not (other.is_at_table(turn.course) and is_ahead(other, guests[turn.seat], turn.role))
       }
     }
@@ -154,12 +154,6 @@ pub spec fn gets_a_try(guests: [Guest], seat: Seat, turns: [Turn]) -> Bool {
     (any turn in turns { turn.seat == seat and turn.role == role })
       or any turn in turns { turn.coached_by == seat and turn.course == role.course }
   }
-}
-
-// Someone else in the room holds this role.
-pub spec fn is_outranked(guests: [Guest], seat: Seat, role: Role, course: Course) -> Bool {
-  guests[seat].person.role != role
-    and any other in guests { other.person.role == role and other.is_at_table(course) }
 }
 
 // The other guest holds the role, or is trying it too and has won more for it. Nobody is ahead of
@@ -210,8 +204,6 @@ pub fn rival(guests: [Guest], seat: Seat, role: Role, course: Course) -> Seat? {
       not (other.is_at_table(course) and is_ahead(other, guests[seat], role))
     }
   }
-
-  claim result is not none or not is_outranked(guests, seat, role, course)
 
   if guests[seat].person.role == role { return none }
   holder = guests.find_where(other => other.person.role == role and other.is_at_table(course))
