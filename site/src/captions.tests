@@ -1,11 +1,9 @@
-import ./chronicle { Chronicle, Evening }
-import ./guests { Guest }
+import ./chronicle { Chronicle }
 import ./marlowes {
   alfie, beside_alfie, gus, hugo, mabel, piano_years, priya, quiz_years, sadie, umar, walt,
 }
-import ./moments
 import ./plan { Plan }
-import ./sample { is_in_room, played }
+import ./sample { played }
 
 fn story_of(id: Id, plans: [Plan]) -> List<Text> {
   chronicle = Chronicle(1, plans)
@@ -110,48 +108,6 @@ test "neither caption tells of a lesson that a chore stopped" {
 test "a role that was freed by the mentor's death isn't handed down" {
   expect story_of(hugo, List.filled(5, Plan { ..beside_alfie(), teller: hugo }))[4]
     .ends_with("Now Hugo was the family's dreamer.")
-}
-
-// The words for each of an evening's turns that a guest saw, and for each that they missed.
-fn seen_and_missed(evening: Evening, guest: Guest?) -> (List<Text>, List<Text>) {
-  var seen = List<Text>(), missed = List<Text>()
-  for at, turn in evening.dinner.turns {
-    moment = moments.of_turn(evening, at)
-    :deed(deed) = moment.what else panic("a turn is a deed")
-    told = bit(moment.who, deed).told
-    if guest is some(it) and is_in_room(it, turn.course) {
-      seen.push(told)
-    } else {
-      missed.push(told)
-    }
-  }
-
-  (seen, missed)
-}
-
-test "in whole games, no caption has a turn that its subject missed" {
-  chronicle = played(:carelessly, u32(each(0..8)))
-  for person in chronicle.family.people {
-    memory = Memory(chronicle, person.id)
-    var ever_seen = Set<Text>()
-    for evening in chronicle.evenings {
-      guest = evening.dinner.guests.first_where(it => it.person.id == person.id)
-      (seen, missed) = seen_and_missed(evening, guest)
-      for told in seen { ever_seen.add(told) }
-
-      written = caption(memory, evening.dinner.year) else {
-        expect guest is none or guest?.is_adult() == true
-        continue
-      }
-
-      // Only the caption for a triumph looks back to a turn from another year.
-      expect guest is not none
-      for told in missed {
-        is_known = seen.has(told) or (written.note == :triumph and ever_seen.has(told))
-        expect is_known or not written.text.contains(told)
-      }
-    }
-  }
 }
 
 test "later years never change a caption" {

@@ -53,7 +53,7 @@ test "of two children who earn a role on one night, the first to do so keeps it"
   expect family.people.map(person => person.role) == [Role.rebel, none, none]
 }
 
-// README.md has this among its open questions.
+// The adults weigh all of an evening's turns together, by the roles held on sitting down.
 test "a crown doesn't protect its wearer until the next dinner" {
   tom = Guest { ..child(0, "Tom", :entertainer, won: 17), is_teller: true }
   ida = Guest { ..child(2, "Ida", :entertainer, won: 20), job: :dishes }

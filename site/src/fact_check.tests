@@ -419,6 +419,7 @@ fn check_album(game: Chronicle) -> Set<Topic> {
       expect caption is none or caption?.subject == person.id
 
       // An empty caption has no lies either, so these say what can't be left out.
+      expect caption is not none or guest.age >= 18
       expect needed.filter(it => not used.has(it)) == []
       expect used.count(it => leads.has(it.topic)) == min(1, own.size)
       expect used.any(it => it.topic is :crowning | :crowning_the_same_way)
