@@ -10,6 +10,24 @@ test "the family is drawn at its table, with three tokens for each adult" {
   expect tab.count(css(".token")) == 15
 }
 
+test "the first game in README.md goes just as it's shown" {
+  tab = open_tab("/")
+  tab.type("Job for Gus", "Play the piano (entertainer, free)")
+  tab.click("Serve dinner")
+  tab.click("Skip to the photograph")
+  expect tab.texts(css("figcaption p"))[1]
+    == "Handed a job, shy Gus played the piano. Priya, Umar, Walt and Alfie applauded. Gus also explained how to live on the moon, but was upstaged by Alfie."
+
+  for year in 1965..=1967 {
+    tab.click("On to {year}")
+    tab.click("Serve dinner")
+    tab.click("Skip to the photograph")
+  }
+
+  expect tab.texts(css("figcaption p"))[0]
+    == "Gus played the piano. Priya, Umar, Cleo and 3 others applauded. It began the same way in 1964, with a shy child of 7. Now Gus was the family's entertainer."
+}
+
 test "the thirty-sixth dinner ends the game, with a tally that matches the lives listed" {
   tab = open_game(piano_years(35))
   tab.click("Serve dinner")
